@@ -8,15 +8,19 @@ pub type Displacers = Int where it >= 0
 // among all the finishers.
 pub type Numbering = team | overall
 
+// standings.stet says what each of these compares.
+pub type Tiebreak = next_runner | last_scorer | all_but_last_scorer | first_runner | head_to_head
+
 pub data Rules {
-  scorers: Scorers,        // how many of a team's runners add up to its score
-  displacers: Displacers,  // how many more take up a place without scoring
+  scorers: Scorers,           // how many of a team's runners add up to its score
+  displacers: Displacers,     // how many more take up a place without scoring
+  tiebreaks: List<Tiebreak>,  // tried in order
   places: Numbering = :team,
 }
 
 pub data Finisher { team: Int, place: Size?, is_scorer: Bool }
 
-spec fn is_complete(order: [Int], rules: Rules, team: Int) -> Bool {
+pub spec fn is_complete(order: [Int], rules: Rules, team: Int) -> Bool {
   order.count(other => other == team) >= rules.scorers
 }
 
@@ -39,7 +43,7 @@ spec fn scores(order: [Int], rules: Rules, at: Int) -> Bool {
 }
 
 // The sum of the places of a team's scorers, among the first `end` finishers.
-spec fn points(order: [Int], rules: Rules, team: Int, end: Int) -> Int {
+pub spec fn points(order: [Int], rules: Rules, team: Int, end: Int) -> Int {
   range_list(0, end).sum(at => {
     if order[at] == team and scores(order, rules, at) {
       1 + places_taken(order, rules, at)

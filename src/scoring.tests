@@ -1,4 +1,4 @@
-const five_and_two = Rules { scorers: 5, displacers: 2 }
+const five_and_two = Rules { scorers: 5, displacers: 2, tiebreaks: [] }
 
 // Reads an order of finish such as "ABBA", where A is team 0.
 fn order_of(letters: Str) -> List<Int> { letters.bytes.map(letter => Int(letter) - Int('A')) }
@@ -29,7 +29,7 @@ type Few = Int where 0 <= it <= 3
 // left.
 test "matches scoring by hand" (teams: List<Team>, extra_scorers: Few, displacers: Few) {
   order = teams.map(team => Int(team))
-  rules = Rules { scorers: 1 + extra_scorers, displacers }
+  rules = Rules { scorers: 1 + extra_scorers, displacers, tiebreaks: [] }
   var sheet = order.filter(team => order.count(other => other == team) >= rules.scorers)
   for team in 0..4 {
     while sheet.count(other => other == team) > rules.scorers + displacers {
