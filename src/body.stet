@@ -1,0 +1,78 @@
+// One runner's speed and reserve, a second at a time. Lengths are in millimeters, and speeds in
+// millimeters a second.
+//
+// Effort is the speed that the same work would give her alone, on the flat and in still air. The
+// reserve is a length: how far she can get ahead of her sustainable speed before she has to slow.
+
+// The work that a stretch of ground takes, where `flat_cost` is flat ground in still air.
+pub type Cost = Int where it >= 1
+pub const flat_cost = 10_000
+
+pub type Sustainable = Int where 100 <= it <= 20_000
+pub type Capacity = Int where it >= 1
+pub data Fitness { sustainable: Sustainable, capacity: Capacity }
+
+const sprint_percent = 150    // her greatest effort, of her sustainable speed
+const spent_percent = 90      // her greatest effort while she's spent
+const recovered_percent = 10  // she's spent until this much of her reserve is back
+
+// Only `run` can move a runner, so no plan or traffic rule can get around her reserve.
+pub type Body {
+  pub readonly fitness: Fitness,
+  pub readonly reserve: Int,
+  pub readonly position: Int = 0,
+  pub readonly speed: Int = 0,
+  pub readonly is_spent: Bool = false,
+}
+  claim 0 <= @reserve <= @fitness.capacity and @position >= 0 and @speed >= 0
+  claim if @reserve == 0 { @is_spent and @speed > 0 }
+
+pub fn Body.new(fitness: Fitness) -> Body { Body { fitness, reserve: fitness.capacity } }
+
+pub fn speed_at(effort: Int, cost: Cost) -> Int { effort * flat_cost / cost }
+
+// The most that she can do in the next second.
+pub fn Body.top_speed(self, cost: Cost) -> Int {
+  sustainable = @fitness.sustainable
+  if not @is_spent {
+    return speed_at(min(sustainable * sprint_percent / 100, sustainable + @reserve), cost)
+  }
+
+  jog = speed_at(sustainable * spent_percent / 100, cost)
+
+  // If she empties at the top of a hill, even a jog down it could be faster than her climb.
+  if @reserve == 0 { min(jog, @speed * spent_percent / 100) } else { jog }
+}
+
+spec fn excess(body: Body, cost: Int) -> Int {
+  body.speed * cost - body.fitness.sustainable * flat_cost
+}
+
+// Runs for one second, as near to the wanted speed as she can.
+pub fn Body.run(edit self, wanted: Int, cost: Cost) {
+  require wanted >= 0
+  claim @speed == min(wanted, (old self).top_speed(cost))
+  claim @position == old @position + @speed and @fitness == old @fitness
+
+  // An empty reserve slows her down, and holds her below her sustainable effort until a tenth of it
+  // is back.
+  claim if old @reserve == 0 { @speed < old @speed }
+  claim if old @is_spent { @speed * cost < @fitness.sustainable * flat_cost }
+  claim if old @is_spent and @reserve * 10 < @fitness.capacity { @is_spent }
+
+  // All effort above the sustainable comes out of the reserve, and no other effort does.
+  claim if excess(self, cost) > 0 {
+    old @reserve - @reserve == excess(self, cost).ceil_div(flat_cost)
+  }
+
+  claim if excess(self, cost) <= 0 { @reserve >= old @reserve }
+
+  @speed = min(wanted, @top_speed(cost))
+  @position += @speed
+  spare = @fitness.sustainable - (@speed * cost).ceil_div(flat_cost)
+
+  // Easing off puts back only half of what the same surge takes out.
+  @reserve = if spare < 0 { @reserve + spare } else { min(@reserve + spare / 2, @fitness.capacity) }
+  @is_spent =
+    @reserve == 0 or (@is_spent and @reserve * 100 < @fitness.capacity * recovered_percent)
+}

@@ -1,0 +1,49 @@
+// She can hold 4 m/s, and has 100 m in reserve.
+fn fresh() -> Body { Body.new(Fitness { sustainable: 4000, capacity: 100_000 }) }
+
+fn emptied(cost: Cost) -> Body {
+  var body = fresh()
+  while body.reserve > 0 { body.run(9000, cost) }
+  body
+}
+
+test "her sustainable speed costs her nothing" {
+  var body = fresh()
+  for _ in 0..1000 { body.run(4000, flat_cost) }
+  expect (body.position, body.reserve) == (4_000_000, 100_000)
+}
+
+test "an extra meter a second empties 100 m of reserve in 100 seconds, and then she slows" {
+  var body = fresh()
+  for _ in 0..100 { body.run(5000, flat_cost) }
+  expect (body.position, body.reserve) == (500_000, 0)
+  body.run(5000, flat_cost)
+  expect body.speed == 3600
+}
+
+test "the same speed drains her on a hill" {
+  var body = fresh()
+  body.run(4000, 12_500)
+  expect body.reserve == 99_000
+}
+
+test "she can't sprint without limit" { expect fresh().top_speed(flat_cost) == 6000 }
+
+test "an empty reserve slows her even as the ground turns downhill" {
+  var body = emptied(20_000)
+  expect body.speed == 3000
+  body.run(9000, 8500)
+  expect body.speed == 2700
+}
+
+test "she jogs until a tenth of her reserve is back, and can then race again" {
+  var body = emptied(flat_cost)
+  for _ in 0..50 {
+    body.run(5000, flat_cost)
+    expect body.speed == 3600
+  }
+
+  expect body.reserve == 10_000
+  body.run(5000, flat_cost)
+  expect body.speed == 5000
+}
