@@ -1,0 +1,93 @@
+// Lengths, speeds and times as a coach writes and reads them. Inside the program they're whole
+// millimeters and milliseconds.
+
+pub const meter = 1000
+pub const kilometer = 1_000_000
+pub const mile = 1_609_344
+pub const second = 1000
+
+// The ranges are far beyond any race, and keep the arithmetic from overflowing.
+pub type Millimeters = Int where -1000 * kilometer <= it <= 1000 * kilometer
+pub type Milliseconds = Int where 0 < it <= 1_000_000 * second
+
+type Amount = Decimal(6)
+
+// Reads a number and a unit, such as "1.5 mi". Each unit has its name and its size as a fraction.
+fn read_quantity(text: Str, units: [(Str, Int, Int)]) -> Int? {
+  (name, numerator, denominator) = try units.first_where(unit => {
+    text.strip_suffix(unit.0) is some(number) and Amount.read(number.trim_end()) is not none
+  })
+
+  amount = try Amount.read(text.trim_suffix(name).trim_end())
+  amount.units.mul_div(numerator, denominator * 1_000_000, :half_even)
+}
+
+const length_units: [(Str, Int, Int)] = [
+  ("m", meter, 1),
+  ("km", kilometer, 1),
+  ("ft", mile, 5280),
+  ("yd", mile, 1760),
+  ("mi", mile, 1),
+]
+
+// It keeps the coach's spelling, for headings and messages.
+pub data Length { millimeters: Millimeters, written: Text }
+
+pub Length is Shown {
+  fn text(self) -> Text { @written }
+}
+
+pub Length is FromText {
+  misfit = "must be a length of up to 1000 km, in m, km, ft, yd or mi, such as 400 m"
+
+  fn read(text: Str) -> Length? {
+    Length { millimeters: try Millimeters.of(try read_quantity(text, length_units)), written: text }
+  }
+}
+
+// In millimeters a second. The model of the air doesn't hold in a stronger tailwind.
+pub type Breeze = Int where 0 <= it <= 20 * meter
+pub data WindSpeed { per_second: Breeze, written: Text }
+
+const speed_units: [(Str, Int, Int)] = [
+  ("m/s", meter, 1),
+  ("km/h", kilometer, 3600),
+  ("mph", mile, 3600),
+]
+
+pub WindSpeed is Shown {
+  fn text(self) -> Text { @written }
+}
+
+pub WindSpeed is FromText {
+  misfit = "must be a speed of up to 20 m/s, 72 km/h or 44 mph, such as 10 mph"
+
+  fn read(text: Str) -> WindSpeed? {
+    WindSpeed { per_second: try Breeze.of(try read_quantity(text, speed_units)), written: text }
+  }
+}
+
+// Reads minutes and seconds, such as "19:42" or "5:31.4".
+pub fn read_time(text: Str) -> Milliseconds? {
+  (minutes_text, some(seconds_text)) = text.cut(':') else return none
+  (whole, fraction) = seconds_text.cut('.')
+  decimals = fraction else "0"
+  if whole.size != 2 or not (1 <= decimals.size <= 3) { return none }
+  minutes = try u16.of(try minutes_text.parse_digits(10))
+  seconds = try whole.parse_digits(10)
+  if seconds >= 60 { return none }
+  thousandths = try decimals.pad_end(3, '0').parse_digits(10)
+  Milliseconds.of((Int(minutes) * 60 + seconds) * second + thousandths)
+}
+
+// Such as "19:42", to the nearest second.
+pub fn clock(milliseconds: Int) -> Text {
+  seconds = (milliseconds + second / 2) / second
+  "{seconds / 60}:{(seconds % 60).zero_pad(2)}"
+}
+
+// Such as "19:41.6", to the nearest tenth.
+pub fn clock_tenths(milliseconds: Int) -> Text {
+  tenths = (milliseconds + 50) / 100
+  "{clock(tenths / 10 * second)}.{tenths % 10}"
+}
