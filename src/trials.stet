@@ -1,0 +1,64 @@
+// Works out a runner's sustainable speed and reserve from her time trials, by the critical speed
+// model: an all-out run covers `sustainable speed * time + reserve`.
+
+import ./body { Capacity, Fitness, Sustainable }
+import ./units { Length, Milliseconds, meter, second }
+
+pub data Trial { distance: Length, time: Milliseconds }
+
+pub Trial is Shown {
+  fn text(self) -> Text { "{@distance} in {units.clock_tenths(@time)}" }
+}
+
+pub Trial is FromText {
+  misfit = "must be a distance and a time, such as 1600 m in 5:45"
+
+  fn read(text: Str) -> Trial? {
+    (length, some(time)) = text.cut_text(" in ") else return none
+    distance = try Length.read(length)
+    if distance.millimeters <= 0 { return none }
+    Trial { distance, time: try units.read_time(time) }
+  }
+}
+
+pub const typical_reserve = 200 * meter
+
+pub table Problem | message: Str {
+  no_trials       | "needs at least one time trial"
+  no_reserve      | "has a longer trial at a pace as fast as a shorter one, which leaves no reserve"
+  unlikely_speed  | "has trials that give no believable speed, so check their distances and times"
+}
+
+// Trials of much the same distance can't tell speed from reserve: a few seconds either way would
+// move the reserve by hundreds of meters.
+pub fn can_measure_reserve(trials: [Trial]) -> Bool {
+  trials.any(
+    long => trials.any(short => 2 * long.distance.millimeters >= 3 * short.distance.millimeters)
+  )
+}
+
+fn Trial.millimeters(self) -> F64 { F64(@distance.millimeters) }
+fn Trial.seconds(self) -> F64 { F64(@time) / F64(second) }
+
+// The slope of the least-squares line. It fits time to distance, as the noise is in the times.
+fn fitted_speed(trials: [Trial], mean_distance: F64, mean_time: F64) -> F64 {
+  trials.sum(trial => (trial.millimeters() - mean_distance).powi(2))
+    / trials.sum(trial => (trial.millimeters() - mean_distance) * (trial.seconds() - mean_time))
+}
+
+pub fn fit(trials: [Trial]) -> Fitness {
+  if trials.is_empty() { fail Problem.no_trials }
+  mean_distance = trials.sum(trial => trial.millimeters()) / F64(trials.size)
+  mean_time = trials.sum(trial => trial.seconds()) / F64(trials.size)
+  speed = if can_measure_reserve(trials) {
+    fitted_speed(trials, mean_distance, mean_time)
+  } else {
+    (mean_distance - F64(typical_reserve)) / mean_time
+  }
+
+  rounded = speed.round().to_int() else fail Problem.unlikely_speed
+  sustainable = Sustainable.of(rounded) else fail Problem.unlikely_speed
+  reserve = (mean_distance - speed * mean_time).round().to_int() else panic("the speed is in range")
+  if reserve < meter { fail Problem.no_reserve }
+  Fitness { sustainable, capacity: reserve }
+}

@@ -1,0 +1,42 @@
+fn fit_of(written: [Str]) -> Fitness {
+  fit(written.map(text => Trial.read(text) else panic("that isn't a trial")))
+}
+
+const four_and_150 = Fitness { sustainable: 4000, capacity: 150 * meter }
+
+test "two trials give the line through both, in either order" {
+  expect fit_of(["1350 m in 5:00", "4950 m in 20:00"]) == four_and_150
+  expect fit_of(["4950 m in 20:00", "1350 m in 5:00"]) == four_and_150
+}
+
+test "repeats of a distance are averaged" {
+  expect fit_of(["1350 m in 4:55", "1350 m in 5:05", "4950 m in 20:00"]) == four_and_150
+}
+
+test "one trial, or several of much the same distance, get a typical reserve" {
+  typical = Fitness { sustainable: 4000, capacity: 200 * meter }
+  expect fit_of(["5 km in 20:00"]) == typical
+  expect fit_of(["5 km in 19:30", "5 km in 20:30"]) == typical
+  expect fit_of(["3 mi in 19:00", "5 km in 19:50"]).capacity == 200 * meter
+}
+
+test "trials that no runner could have run are refused" {
+  expect fit_of([]) fails :no_trials
+  expect fit_of(["1600 m in 7:00", "3200 m in 13:00"]) fails :no_reserve
+  expect fit_of(["1600 m in 6:00", "3200 m in 12:00"]) fails :no_reserve
+  expect fit_of(["1600 m in 6:00", each("3200 m in 6:00", "3200 m in 5:00")]) fails :unlikely_speed
+  expect fit_of([each("5 m in 20:00", "5 km in 0:20")]) fails :unlikely_speed
+}
+
+test "a trial is a distance and a time" {
+  expect Trial.read(each("5 km", "5 km 20:00", "0 m in 1:00", "5 km in 20")) is none
+}
+
+test "any trials either fit or are refused" (runs: List<(u16, Milliseconds)>) {
+  trials = runs.map(((meters, time)) => {
+    Trial { distance: Length { millimeters: 1 + Int(meters) * meter, written: "" }, time }
+  })
+
+  fitness = fit(trials) catch Problem(_) { return }
+  expect trials.any(trial => trial.distance.millimeters > fitness.capacity)
+}
