@@ -1,0 +1,15 @@
+import ./course { Compass, Point, Wind }
+import ./units { Length, WindSpeed }
+
+pub fn meters(count: Int) -> Length { Length { millimeters: count * 1000, written: "{count} m" } }
+
+pub fn point(at: Int, elevation: Int, heading: Compass? = none) -> Point {
+  Point { at: meters(at), elevation: meters(elevation), heading }
+}
+
+pub fn wind_from(from: Compass, meters_a_second: Int) -> Wind {
+  Wind {
+    speed: WindSpeed { per_second: meters_a_second * 1000, written: "{meters_a_second} m/s" },
+    from,
+  }
+}
