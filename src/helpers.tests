@@ -1,4 +1,5 @@
 import ./course { Compass, Point, Wind }
+import ./traffic { Narrow }
 import ./units { Length, WindSpeed }
 
 pub fn meters(count: Int) -> Length { Length { millimeters: count * 1000, written: "{count} m" } }
@@ -12,4 +13,8 @@ pub fn wind_from(from: Compass, meters_a_second: Int) -> Wind {
     speed: WindSpeed { per_second: meters_a_second * 1000, written: "{meters_a_second} m/s" },
     from,
   }
+}
+
+pub fn narrow(from: Int, to: Int, abreast: Int) -> Narrow {
+  Narrow { from: meters(from), to: meters(to), abreast }
 }
