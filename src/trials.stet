@@ -1,7 +1,7 @@
 // Works out a runner's sustainable speed and reserve from her time trials, by the critical speed
 // model: an all-out run covers `sustainable speed * time + reserve`.
 
-import ./body { Capacity, Fitness, Sustainable }
+import ./body { Fitness }
 import ./units { Length, Milliseconds, meter, second }
 
 pub data Trial { distance: Length, time: Milliseconds }
@@ -22,6 +22,10 @@ pub Trial is FromText {
 }
 
 pub const typical_reserve = 200 * meter
+
+// The believable sustainable speeds. They leave room within a Fitness for a good or a bad day.
+pub const slowest = meter / 2
+pub const fastest = 12 * meter
 
 pub table Problem | message: Str {
   no_trials       | "needs at least one time trial"
@@ -56,8 +60,7 @@ pub fn fit(trials: [Trial]) -> Fitness {
     (mean_distance - F64(typical_reserve)) / mean_time
   }
 
-  rounded = speed.round().to_int() else fail Problem.unlikely_speed
-  sustainable = Sustainable.of(rounded) else fail Problem.unlikely_speed
+  sustainable = speed.round().to_int(slowest, fastest) else fail Problem.unlikely_speed
   reserve = (mean_distance - speed * mean_time).round().to_int() else panic("the speed is in range")
   if reserve < meter { fail Problem.no_reserve }
   Fitness { sustainable, capacity: reserve }
