@@ -1,0 +1,110 @@
+// Steps one race, a second at a time. Runners are numbered by their position in `Setup.usual`.
+
+import ./body { Body, Cost, Fitness }
+import ./course { Course }
+import ./days { Day }
+import ./pacing
+import ./traffic { Narrow }
+import ./units { meter, second }
+
+// What's the same in every race. `marks` are where readings are taken, in order, and the last one
+// is the finish.
+pub data Setup { course: Course, narrows: List<Narrow>, usual: List<Fitness>, marks: List<Int> }
+
+pub const low_percent = 20
+
+// Emptying the reserve this near the line is good pacing, and isn't reported as running out.
+pub const final_sprint = 50 * meter
+
+pub data Reading { time: Int, reserve_per_mille: Int }
+
+// One runner's race, with a reading for each mark, and where her reserve first got low and ran out.
+pub data Trace { readings: List<Reading> = [], low_at: Int? = none, empty_at: Int? = none }
+
+pub fn Trace.finish_time(self) -> Int { @readings[@readings.size - 1].time }
+
+// Notes the step that she has just run, which began `seconds` after the start.
+fn Trace.record(edit self, runner: Body, seconds: Int, setup: Setup) {
+  capacity = runner.fitness.capacity
+  while setup.marks.get(@readings.size) is some(mark) and mark <= runner.position {
+    into_step = runner.speed - (runner.position - mark)
+    @readings.push(Reading {
+      time: seconds * second + into_step * second / runner.speed,
+      reserve_per_mille: runner.reserve * 1000 / capacity,
+    })
+  }
+
+  to_go = setup.course.length - runner.position
+  if @low_at is none and runner.reserve * 100 <= capacity * low_percent and to_go > 0 {
+    @low_at = runner.position
+  }
+
+  if @empty_at is none and runner.reserve == 0 and to_go > final_sprint {
+    @empty_at = runner.position
+  }
+}
+
+pub data Outcome { finish_order: List<Int>, traces: List<Trace> }
+
+type Race {
+  bodies: List<Body>,
+  traces: List<Trace>,
+  running: List<Int>,  // those still on the course, the leader first
+  finished: List<Int> = [],
+  seconds: Int = 0,
+}
+
+fn Race.new(day: Day) -> Race {
+  Race {
+    bodies: day.fitness.map(fitness => Body(fitness)),
+    traces: List.filled(day.fitness.size, Trace {}),
+    running: day.start_order,
+  }
+}
+
+type Stride { cost: Cost, wanted: Int }
+
+// Everyone decides before anyone moves. A runner who has finished has no stride.
+fn Race.choose_strides(self, setup: Setup) -> List<Stride?> {
+  var strides = List<Stride?>.filled(@bodies.size, none)
+  is_sheltered = traffic.sheltered(@running.map(id => @bodies[id].position))
+  for rank, id in @running {
+    section = setup.course.section_at(@bodies[id].position)
+    cost = if is_sheltered[rank] { section.sheltered_cost } else { section.cost }
+    wanted = pacing.own_speed(@bodies[id], setup.usual[id].sustainable, setup.course, cost)
+    strides[id] = Stride { cost, wanted }
+  }
+
+  strides
+}
+
+// Moves the runners from the front back, so that each sees where those ahead of her end up.
+fn Race.move(edit self, setup: Setup, strides: [Stride?]) {
+  var ahead = List<Int>()
+  for id in @running {
+    stride = strides[id] else panic("she's still running")
+    edit runner = @bodies[id]
+    runner.run(
+      traffic.allowed_speed(setup.narrows, ahead, runner.position, stride.wanted),
+      stride.cost,
+    )
+    @traces[id].record(runner, @seconds, setup)
+    ahead.insert(ahead.partition_point(other => other >= runner.position), runner.position)
+  }
+}
+
+// Both sorts are stable, so of two who are level, the one who was ahead stays ahead.
+fn Race.step(edit self, setup: Setup) {
+  @move(setup, @choose_strides(setup))
+  crossed = @running.filter(id => @bodies[id].position >= setup.course.length)
+  @finished.append(crossed.sorted_by(id => @traces[id].finish_time()))
+  @running.retain(id => @bodies[id].position < setup.course.length)
+  @running.sort_by(id => -@bodies[id].position)
+  @seconds += 1
+}
+
+pub fn run(setup: Setup, day: Day) -> Outcome {
+  var race = Race(day)
+  while not race.running.is_empty() { race.step(setup) }
+  Outcome { finish_order: race.finished, traces: race.traces }
+}

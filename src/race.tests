@@ -1,0 +1,129 @@
+import ./course { Point, Wind }
+import ./helpers { narrow, point, wind_from }
+import ./trials { Trial }
+
+fn setup_for(
+  profile: [Point],
+  usual: [Fitness],
+  narrows: [Narrow] = [],
+  wind: Wind? = none,
+) -> Setup {
+  course = Course(profile, wind)
+  Setup { course, narrows, usual, marks: [course.length / 2, course.length] }
+}
+
+fn flat(length: Int) -> List<Point> { [point(0, 0, :n), point(length, 0)] }
+
+// A usual day, on which the first runner has the best of the start.
+fn usual_day(setup: Setup) -> Day {
+  Day { fitness: setup.usual, start_order: List.filled_by(setup.usual.size, id => id) }
+}
+
+fn usual_race(setup: Setup) -> Outcome { run(setup, usual_day(setup)) }
+
+fn holding(sustainable: Int) -> Fitness { Fitness { sustainable, capacity: 200 * meter } }
+
+test "alone on the flat, a runner repeats her time trials at an even pace" {
+  both = ["1600 m in 5:45", "5 km in 19:40"].filter_map(text => Trial.read(text))
+  trial = both[each(0, 1)]
+  trace =
+    usual_race(setup_for(flat(trial.distance.millimeters / meter), [trials.fit(both)])).traces[0]
+  expect (trace.finish_time() - trial.time).abs() <= 200
+  expect (trace.readings[0].time - trial.time / 2).abs() <= 200
+  expect (trace.readings[0].reserve_per_mille - 500).abs() <= 5
+  expect trace.empty_at is none
+}
+
+test "on an even course her reserve gets low four fifths of the way round" {
+  low_at = usual_race(setup_for(flat(5000), [holding(4000)])).traces[0].low_at else panic("it does")
+  expect 3990 * meter <= low_at <= 4020 * meter
+}
+
+test "a hill and a wind each cost time, even there and back" {
+  hill = [point(0, 0), point(2500, 100), point(5000, 0)]
+  there_and_back = [point(0, 0, :n), point(2500, 0, :s), point(5000, 0)]
+  setup = each(
+    setup_for(hill, [holding(4000)]),
+    setup_for(there_and_back, [holding(4000)], wind: wind_from(:n, 5)),
+  )
+
+  trace = usual_race(setup).traces[0]
+  expect 1230 * second < trace.finish_time() < 1260 * second  // It's 1200 on the flat.
+  expect trace.readings[0].reserve_per_mille < 400
+}
+
+test "on a bad day she starts too fast, and on a good day too slowly" {
+  setup = setup_for(flat(5000), [holding(4000)])
+  bad = run(setup, Day { fitness: [holding(3880)], start_order: [0] }).traces[0]
+  good = run(setup, Day { fitness: [holding(4120)], start_order: [0] }).traces[0]
+  expect 2 * bad.readings[0].time < bad.finish_time() and bad.readings[0].reserve_per_mille < 450
+  expect 2 * good.readings[0].time > good.finish_time() and good.readings[0].reserve_per_mille > 550
+}
+
+test "in a headwind, shelter lets a slower runner keep up" {
+  wind = wind_from(:n, 5)
+  alone = usual_race(setup_for(flat(5000), [holding(3900)], wind: wind)).traces[0]
+  towed = usual_race(setup_for(flat(5000), [holding(3900), holding(4000)], wind: wind)).traces[0]
+  expect towed.finish_time() < alone.finish_time() - 20 * second
+}
+
+test "a faster runner is stuck in single file, but gets by where there's room for two" {
+  runners = [holding(3500), holding(4500)]
+  expect usual_race(setup_for(flat(1000), runners, [narrow(0, 1000, 1)])).finish_order == [0, 1]
+  expect usual_race(setup_for(flat(1000), runners, [narrow(0, 1000, 2)])).finish_order == [1, 0]
+  expect usual_race(setup_for(flat(1000), runners, [narrow(0, 500, 1)])).finish_order == [1, 0]
+}
+
+type Pace = Int where 500 <= it <= 12_000
+type Rise = Int where -50 <= it <= 50
+type Spot = Int where 0 <= it < 200
+type Lanes = Int where 1 <= it <= 3
+
+data Entry { sustainable: Pace, reserve_meters: u8 }
+type Entries = List<Entry> where 1 <= it.size <= 12
+data Ground { rise: Rise, narrows: List<(Spot, Spot, Lanes)> }
+
+fn Ground.setup(self, entries: Entries) -> Setup {
+  setup_for(
+    [point(0, 0), point(100, @rise), point(200, 0)],
+    entries.map(entry => Fitness {
+      sustainable: entry.sustainable,
+      capacity: 100 + Int(entry.reserve_meters) * meter,
+    }),
+    @narrows.map(((a, b, lanes)) => narrow(min(a, b), max(a, b) + 1, lanes)),
+  )
+}
+
+fn check_step(before: Race, after: Race, setup: Setup) {
+  for rank, id in before.running {
+    (was, now) = (before.bodies[id], after.bodies[id])
+    if was.reserve == 0 { expect now.speed < was.speed }
+    is_in_single_file = setup.narrows.any(stretch => {
+      stretch.abreast == 1
+        and was.position < stretch.to.millimeters
+        and now.position > stretch.from.millimeters
+    })
+
+    if is_in_single_file {
+      order = after.finished + after.running
+      still_ahead = order[..order.find(id) else panic("nobody is lost")]
+      expect before.running[..rank].all(other => still_ahead.has(other))
+    }
+  }
+}
+
+test "in any race everyone finishes in order of time, the empty slow down, and single file holds" (
+  ground: Ground,
+  entries: Entries,
+) {
+  setup = ground.setup(entries)
+  var race = Race(usual_day(setup))
+  while not race.running.is_empty() {
+    before = copy race
+    race.step(setup)
+    check_step(before, race, setup)
+  }
+
+  expect race.finished.sorted() == usual_day(setup).start_order
+  expect race.finished.map(id => race.traces[id].finish_time()).is_sorted()
+}
