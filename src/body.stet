@@ -14,7 +14,7 @@ pub data Fitness { sustainable: Sustainable, capacity: Capacity }
 
 const sprint_percent = 150    // her greatest effort, of her sustainable speed
 const spent_percent = 90      // her greatest effort while she's spent
-const recovered_percent = 10  // she's spent until this much of her reserve is back
+const recovered_percent = 20  // she's spent until this much of her reserve is back
 
 // Only `run` can move a runner, so no plan or traffic rule can get around her reserve.
 pub type Body {
@@ -54,11 +54,11 @@ pub fn Body.run(edit self, wanted: Int, cost: Cost) {
   claim @speed == min(wanted, (old self).top_speed(cost))
   claim @position == old @position + @speed and @fitness == old @fitness
 
-  // An empty reserve slows her down, and holds her below her sustainable effort until a tenth of it
+  // An empty reserve slows her down, and holds her below her sustainable effort until a fifth of it
   // is back.
   claim if old @reserve == 0 { @speed < old @speed }
   claim if old @is_spent { @speed * cost < @fitness.sustainable * flat_cost }
-  claim if old @is_spent and @reserve * 10 < @fitness.capacity { @is_spent }
+  claim if old @is_spent and @reserve * 5 < @fitness.capacity { @is_spent }
 
   // All effort above the sustainable comes out of the reserve, and no other effort does.
   claim if excess(self, cost) > 0 {
@@ -71,8 +71,8 @@ pub fn Body.run(edit self, wanted: Int, cost: Cost) {
   @position += @speed
   spare = @fitness.sustainable - (@speed * cost).ceil_div(flat_cost)
 
-  // Easing off puts back only half of what the same surge takes out.
-  @reserve = if spare < 0 { @reserve + spare } else { min(@reserve + spare / 2, @fitness.capacity) }
+  // Easing off puts back only a quarter of what the same surge takes out.
+  @reserve = if spare < 0 { @reserve + spare } else { min(@reserve + spare / 4, @fitness.capacity) }
   @is_spent =
     @reserve == 0 or (@is_spent and @reserve * 100 < @fitness.capacity * recovered_percent)
 }

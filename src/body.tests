@@ -36,14 +36,14 @@ test "an empty reserve slows her even as the ground turns downhill" {
   expect body.speed == 2700
 }
 
-test "she jogs until a tenth of her reserve is back, and can then race again" {
+test "she jogs until a fifth of her reserve is back, and can then race again" {
   var body = emptied(flat_cost)
-  for _ in 0..50 {
+  for _ in 0..200 {
     body.run(5000, flat_cost)
     expect body.speed == 3600
   }
 
-  expect body.reserve == 10_000
+  expect body.reserve == 20_000
   body.run(5000, flat_cost)
   expect body.speed == 5000
 }
