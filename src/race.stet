@@ -4,6 +4,7 @@ import ./body { Body, Cost, Fitness }
 import ./course { Course }
 import ./days { Day }
 import ./pacing
+import ./packs { Pack, Plan }
 import ./traffic { Narrow }
 import ./units { meter, second }
 
@@ -78,6 +79,21 @@ fn Race.choose_strides(self, setup: Setup) -> List<Stride?> {
   strides
 }
 
+// A member follows the pacer until either of them reaches the end of the pack running, or until she
+// has emptied her reserve in trying to.
+fn Race.follow_pacer(self, pack: Pack, setup: Setup, edit strides: [Stride?]) {
+  pacer_position = @bodies[pack.pacer].position
+  if pacer_position >= pack.until { return }
+  pacer_speed = strides[pack.pacer]?.wanted else panic("a pack ends by the finish")
+  for id in pack.members {
+    position = @bodies[id].position
+    if id == pack.pacer or position >= pack.until or @traces[id].empty_at is not none { continue }
+    edit stride = strides[id] else panic("a pack ends by the finish")
+    may_wait = pack.has_room_to_wait(setup.narrows, position)
+    stride.wanted = pack.member_speed(id, pacer_position - position, pacer_speed, may_wait)
+  }
+}
+
 // Moves the runners from the front back, so that each sees where those ahead of her end up.
 fn Race.move(edit self, setup: Setup, strides: [Stride?]) {
   var ahead = List<Int>()
@@ -94,8 +110,10 @@ fn Race.move(edit self, setup: Setup, strides: [Stride?]) {
 }
 
 // Both sorts are stable, so of two who are level, the one who was ahead stays ahead.
-fn Race.step(edit self, setup: Setup) {
-  @move(setup, @choose_strides(setup))
+fn Race.step(edit self, setup: Setup, plan: Plan) {
+  var strides = @choose_strides(setup)
+  for pack in plan.packs { @follow_pacer(pack, setup, edit strides) }
+  @move(setup, strides)
   crossed = @running.filter(id => @bodies[id].position >= setup.course.length)
   @finished.append(crossed.sorted_by(id => @traces[id].finish_time()))
   @running.retain(id => @bodies[id].position < setup.course.length)
@@ -103,8 +121,8 @@ fn Race.step(edit self, setup: Setup) {
   @seconds += 1
 }
 
-pub fn run(setup: Setup, day: Day) -> Outcome {
+pub fn run(setup: Setup, plan: Plan, day: Day) -> Outcome {
   var race = Race(day)
-  while not race.running.is_empty() { race.step(setup) }
+  while not race.running.is_empty() { race.step(setup, plan) }
   Outcome { finish_order: race.finished, traces: race.traces }
 }

@@ -19,7 +19,18 @@ fn usual_day(setup: Setup) -> Day {
   Day { fitness: setup.usual, start_order: List.filled_by(setup.usual.size, id => id) }
 }
 
-fn usual_race(setup: Setup) -> Outcome { run(setup, usual_day(setup)) }
+const own_pace = Plan { name: "own pace" }
+
+fn usual_race(setup: Setup, plan: Plan = own_pace) -> Outcome { run(setup, plan, usual_day(setup)) }
+
+// Everyone in the race runs as one pack.
+fn together(setup: Setup, until: Int, pacer: Int? = none) -> Plan {
+  everyone = usual_day(setup).start_order
+  Plan {
+    name: "pack",
+    packs: [Pack(everyone, pacer, until * meter, setup.usual, setup.course.length)],
+  }
+}
 
 fn holding(sustainable: Int) -> Fitness { Fitness { sustainable, capacity: 200 * meter } }
 
@@ -54,8 +65,8 @@ test "a hill and a wind each cost time, even there and back" {
 
 test "on a bad day she starts too fast, and on a good day too slowly" {
   setup = setup_for(flat(5000), [holding(4000)])
-  bad = run(setup, Day { fitness: [holding(3880)], start_order: [0] }).traces[0]
-  good = run(setup, Day { fitness: [holding(4120)], start_order: [0] }).traces[0]
+  bad = run(setup, own_pace, Day { fitness: [holding(3880)], start_order: [0] }).traces[0]
+  good = run(setup, own_pace, Day { fitness: [holding(4120)], start_order: [0] }).traces[0]
   expect 2 * bad.readings[0].time < bad.finish_time() and bad.readings[0].reserve_per_mille < 450
   expect 2 * good.readings[0].time > good.finish_time() and good.readings[0].reserve_per_mille > 550
 }
@@ -72,6 +83,46 @@ test "a faster runner is stuck in single file, but gets by where there's room fo
   expect usual_race(setup_for(flat(1000), runners, [narrow(0, 1000, 1)])).finish_order == [0, 1]
   expect usual_race(setup_for(flat(1000), runners, [narrow(0, 1000, 2)])).finish_order == [1, 0]
   expect usual_race(setup_for(flat(1000), runners, [narrow(0, 500, 1)])).finish_order == [1, 0]
+}
+
+fn spread(outcome: Outcome, mark: Int) -> Int {
+  times = outcome.traces.map(trace => trace.readings[mark].time).sorted()
+  times[times.size - 1] - times[0]
+}
+
+const trio = [holding(4000), holding(4400), holding(3700)]
+
+test "a pack stays together at its slowest runner's pace, and then breaks up" {
+  setup = setup_for(flat(5000), trio)
+  packed = usual_race(setup, together(setup, 2500))
+  expect spread(packed, 0) < second and spread(packed, 1) > 90 * second
+  expect packed.finish_order == [1, 0, 2]
+  expect packed.traces.all(trace => trace.empty_at is none)
+
+  // The fastest runner pays for waiting, and the slowest gains by the shelter.
+  apart = usual_race(setup)
+  expect packed.traces[1].finish_time() > apart.traces[1].finish_time() + 30 * second
+  expect packed.traces[2].finish_time() < apart.traces[2].finish_time() - 3 * second
+}
+
+test "a pack can run all the way to the line" {
+  setup = setup_for(flat(5000), trio)
+  expect spread(usual_race(setup, together(setup, 5000)), 1) < 2 * second
+}
+
+test "too fast a pacer empties a slower runner, who drops off and finishes worse for it" {
+  setup = setup_for(flat(5000), trio)
+  dragged = usual_race(setup, together(setup, 2500, pacer: 1)).traces[2]
+  expect dragged.empty_at is some(position) and 1000 * meter < position < 1200 * meter
+  expect dragged.low_at is some(low) and low < 1000 * meter
+  expect dragged.finish_time() > usual_race(setup).traces[2].finish_time() + 20 * second
+}
+
+test "a pack doesn't jam itself in a narrow stretch" {
+  seven = List.filled_by(7, id => holding(4300 - 50 * id))
+  setup = setup_for(flat(5000), seven, [narrow(0, 2500, each(1, 2, 3))])
+  packed = usual_race(setup, together(setup, 2500))
+  expect packed.traces[6].readings[0].time <= 600 * second  // That's her split when she's alone.
 }
 
 type Pace = Int where 500 <= it <= 12_000
@@ -115,12 +166,15 @@ fn check_step(before: Race, after: Race, setup: Setup) {
 test "in any race everyone finishes in order of time, the empty slow down, and single file holds" (
   ground: Ground,
   entries: Entries,
+  pack_until: Spot,
+  first_sets_pace: Bool,
 ) {
   setup = ground.setup(entries)
+  plan = together(setup, pack_until + 1, if first_sets_pace { 0 } else { none })
   var race = Race(usual_day(setup))
   while not race.running.is_empty() {
     before = copy race
-    race.step(setup)
+    race.step(setup, plan)
     check_step(before, race, setup)
   }
 

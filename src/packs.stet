@@ -1,0 +1,52 @@
+// Pack running. One member sets the pace, the strongest takes the wind a stride ahead of her, and
+// the rest tuck in a stride behind her.
+
+import ./body { Fitness }
+import ./traffic { Narrow, stride }
+
+// `until` is the position at which the pack breaks up.
+pub data Pack { members: List<Int>, pacer: Int, strongest: Int, until: Int }
+
+// A runner who is in none of the packs runs at her own pace.
+pub data Plan { name: Text, packs: List<Pack> = [] }
+
+// Unless the coach chooses a pacer it's the slowest, since only her pace is one that all can hold.
+pub fn Pack.new(
+  members: [Int],
+  pacer: Int?,
+  until: Int,
+  usual: [Fitness],
+  course_length: Int,
+) -> Pack {
+  require members.size > 0
+
+  fastest_first = members.sorted_by(id => flat_time(usual[id], course_length))
+  Pack {
+    members,
+    pacer: pacer else fastest_first[members.size - 1],
+    strongest: fastest_first[0],
+    until,
+  }
+}
+
+fn flat_time(runner: Fitness, length: Int) -> F64 {
+  F64(length - runner.capacity) / F64(runner.sustainable)
+}
+
+const seconds_to_close_gap = 5
+
+// The speed that brings a member to her place beside the pacer, who is `gap` ahead of her. She
+// changes pace by a tenth at most to get there.
+pub fn Pack.member_speed(self, member: Int, gap: Int, pacer_speed: Int, may_wait: Bool) -> Int {
+  place = if member == @strongest { stride } else { -stride }
+  most = pacer_speed / 10
+  pacer_speed + ((gap + place) / seconds_to_close_gap).clamp(if may_wait { -most } else { 0 }, most)
+}
+
+// Where the pack can't fit side by side, a member who waited would block the pacer she's waiting
+// for.
+pub fn Pack.has_room_to_wait(self, narrows: [Narrow], position: Int) -> Bool {
+  not narrows.any(narrow => {
+    narrow.abreast < @members.size and narrow.from.millimeters <= position < narrow.to.millimeters
+  })
+}
