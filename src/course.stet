@@ -1,11 +1,13 @@
 // The ground: what each part of the course costs to run, over hills and through the wind.
 
+import json { Json }
 import math { tau }
 import ./body { Cost, flat_cost }
 import ./mistake { Mistake }
 import ./units { Length, WindSpeed, meter }
 
 pub type Compass = n | nne | ne | ene | e | ese | se | sse | s | ssw | sw | wsw | w | wnw | nw | nnw
+pub Compass is Json { casing = :upper }
 
 // `heading` is the way that the course runs from this point, until another point gives a new one.
 pub data Point { at: Length, elevation: Length, heading: Compass? = none }

@@ -3,7 +3,7 @@
 import random
 import ./body { Fitness }
 
-type Percent = Decimal(2)
+pub type Percent = Decimal(2)
 
 // A day is at most three times this far from usual, so these leave every runner able to run.
 pub type SpeedSpread = Percent where 0 <= it <= 10

@@ -1,0 +1,184 @@
+// Reads the meet file, and checks that it can be raced. README.md describes the format.
+
+import json { Json }
+import scan
+import unicode
+import ./body { Fitness }
+import ./course { Course, Point, Wind }
+import ./days { Variation }
+import ./mistake { Mistake }
+import ./packs { Pack, Plan }
+import ./race { Setup }
+import ./scoring { Rules }
+import ./traffic { Narrow }
+import ./trials { Trial }
+import ./units { Length }
+
+type Name = Text
+  where not it.is_blank() and not it.char_list().any(c => c.is_unsafe_to_print()),
+    "must be a name on one line"
+
+data MeetFile {
+  our_team: Name,
+  course: CourseEntry,
+  wind: Wind?,
+  scoring: Rules,
+  variation: Variation = Variation {},
+  teams: List<TeamEntry>,
+  plans: List<PlanEntry>,
+}
+
+MeetFile is Json
+
+data CourseEntry { profile: List<Point>, narrows: List<Narrow> = [] }
+data TeamEntry { name: Name, runners: List<RunnerEntry> }
+data RunnerEntry { name: Name?, trials: List<Trial> }
+data PlanEntry { name: Name, packs: List<PackEntry> = [] }
+data PackEntry { runners: List<Name>?, pacer: Name?, until: Length }
+
+pub data Runner { name: Text, team: Int, is_reserve_measured: Bool }
+
+// `runners` is numbered like `setup.usual`, and `our_team` is a position in `teams`.
+pub data Meet {
+  setup: Setup,
+  wind: Wind?,
+  rules: Rules,
+  variation: Variation,
+  teams: List<Text>,
+  our_team: Int,
+  runners: List<Runner>,
+  plans: List<Plan> = [],
+}
+
+pub fn Meet.our_runners(self) -> List<Int> {
+  List.filled_by(@runners.size, id => id).filter(id => @runners[id].team == @our_team)
+}
+
+fn check_distinct(names: [Text], place: Str) {
+  var seen = Set<Text>()
+  for name in names {
+    if not seen.add(unicode.name_key(name)) {
+      fail Mistake { message: "{name} appears twice in {place}" }
+    }
+  }
+}
+
+fn check_on_course(what: Str, point: Length, course: Course) {
+  if not (0 < point.millimeters <= course.length) {
+    finish = course.profile[course.profile.size - 1].at
+    fail Mistake {
+      message: "{what} at {point}, but that has to be after the start and no later than the finish at {finish}",
+    }
+  }
+}
+
+fn check_narrow(narrow: Narrow, course: Course) {
+  check_on_course("a narrow stretch ends", narrow.to, course)
+  if not (0 <= narrow.from.millimeters < narrow.to.millimeters) {
+    fail Mistake { message: "a narrow stretch can't run from {narrow.from} to {narrow.to}" }
+  }
+}
+
+// An anonymous runner is called by her position in her team's list.
+fn read_runners(teams: [TeamEntry]) -> (List<Runner>, List<Fitness>) {
+  var runners = List<Runner>(), usual = List<Fitness>()
+  for team, entry in teams {
+    first = runners.size
+    for at, runner in entry.runners {
+      name: Text = runner.name else "#{at + 1}"
+      usual.push(trials.fit(runner.trials) catch problem {
+        fail Mistake { message: "{name} of {entry.name} {problem.message}" }
+      })
+
+      runners.push(Runner {
+        name,
+        team,
+        is_reserve_measured: trials.can_measure_reserve(runner.trials),
+      })
+    }
+
+    check_distinct(runners[first..].map(runner => runner.name), entry.name)
+  }
+
+  (runners, usual)
+}
+
+fn Meet.find_ours(self, name: Str, plan: Str) -> Int {
+  @runners.find_where(
+    runner => runner.team == @our_team and unicode.name_key(runner.name) == unicode.name_key(name)
+  ) else fail Mistake { message: "plan \"{plan}\" names {name}, who isn't in {@teams[@our_team]}" }
+}
+
+fn Meet.read_pack(self, entry: PackEntry, plan: Str) -> Pack {
+  check_on_course("a pack in plan \"{plan}\" ends", entry.until, @setup.course)
+  members = if entry.runners is some(names) {
+    names.map(name => @find_ours(name, plan))
+  } else {
+    @our_runners()
+  }
+
+  if members.size < 2 {
+    fail Mistake { message: "a pack in plan \"{plan}\" needs at least two runners" }
+  }
+
+  pacer = if entry.pacer is some(name) { some(@find_ours(name, plan)) } else { none }
+  if pacer is some(id) and not members.has(id) {
+    fail Mistake {
+      message: "{@runners[id].name} paces a pack in plan \"{plan}\" that she isn't in",
+    }
+  }
+
+  Pack(members, pacer, entry.until.millimeters, @setup.usual, @setup.course.length)
+}
+
+fn Meet.read_plan(self, entry: PlanEntry) -> Plan {
+  plan = Plan { name: entry.name, packs: entry.packs.map(pack => @read_pack(pack, entry.name)) }
+  packed = plan.packs.flat_map(pack => pack.members.map(id => @runners[id].name))
+  check_distinct(packed, "the packs of plan \"{plan.name}\"")
+  plan
+}
+
+fn decode(text: Str) -> MeetFile {
+  json.decode_strict<MeetFile>(text) catch e {
+    message = "{e}"
+    offset = e.offset else fail Mistake { message }
+    line = "line {scan.position(text, offset).line}"
+
+    // Some of the library's messages give the line already.
+    fail Mistake { message: if message.contains(line) { message } else { "{line}: {message}" } }
+  }
+}
+
+pub fn read(text: Str) -> Meet {
+  file = decode(text)
+  course = Course(file.course.profile, file.wind)
+  for narrow in file.course.narrows { check_narrow(narrow, course) }
+
+  teams: List<Text> = file.teams.map(team => team.name)
+  check_distinct(teams, "the teams")
+  our_team = teams.find_where(name => unicode.name_key(name) == unicode.name_key(file.our_team))
+    else fail Mistake { message: "our_team is {file.our_team}, which isn't one of the teams" }
+  if file.teams[our_team].runners.is_empty() {
+    fail Mistake { message: "{file.our_team} has no runners to plan for" }
+  }
+
+  (runners, usual) = read_runners(file.teams)
+
+  if file.plans.is_empty() {
+    fail Mistake { message: "there has to be at least one plan" }
+  }
+
+  check_distinct(file.plans.map(plan => plan.name), "the plans")
+  setup = Setup { course, narrows: file.course.narrows, usual, marks: [course.length] }
+  meet = Meet {
+    setup,
+    wind: file.wind,
+    rules: file.scoring,
+    variation: file.variation,
+    teams,
+    our_team,
+    runners,
+  }
+
+  Meet { ..meet, plans: file.plans.map(plan => meet.read_plan(plan)) }
+}

@@ -1,0 +1,66 @@
+import ./helpers { small_meet, small_meet_with }
+
+const whole_team_pack = `{"until": "1 km"}`
+
+test "runners are numbered through the teams, and the anonymous by position" {
+  meet = read(small_meet)
+  expect meet.runners.map(runner => runner.name) == ["#1", "#2", "#3", "Ada", "Bea", "Cleo", "#1"]
+  expect meet.our_runners() == [3, 4, 5]
+}
+
+test "a pack is the whole team at its slowest runner's pace, unless the plan says otherwise" {
+  expect read(small_meet).plans[1].packs
+    == [Pack { members: [3, 4, 5], pacer: 5, strongest: 3, until: 1_000_000 }]
+  chosen = small_meet_with(
+    whole_team_pack,
+    `{"runners": ["cleo", "Bea"], "pacer": "Bea", "until": "2 km"}`,
+  )
+  expect read(chosen).plans[1].packs
+    == [Pack { members: [5, 4], pacer: 4, strongest: 4, until: 2_000_000 }]
+}
+
+fn complaint(piece: Str, replacement: Str) -> Text {
+  _ = read(small_meet_with(piece, replacement)) catch mistake { return mistake.message }
+  "accepted"
+}
+
+test "a bad value or a misspelled field is given with its line" {
+  expect complaint(`"300 m"`, `"300"`)
+    .starts_with(`line 9: "course.narrows[0].from": must be a length`)
+  expect complaint(`"wind"`, `"wnd"`) == "line 11: wnd isn't allowed here. Did you mean wind?"
+  expect complaint(`"scorers": 2`, `"scorers": 0`)
+    == `line 12: "scoring.scorers": must be at least 1`
+  expect complaint(`"scorers": 2,`, "") == `line 12: "scoring.scorers": is needed`
+  expect complaint(`"next_runner"`, `"coin"`).contains("must be next_runner, last_scorer")
+  expect complaint(`"Bea"`, `"B\u001bea"`).ends_with("must be a name on one line")
+  expect complaint(`"8 mph",`, `"8 mph"`)
+    == "must be JSON, but has a syntax error at line 11, column 29"
+}
+
+test "mistakes in the course and the teams" {
+  expect complaint(`"400 m"`, `"200 m"`) == "a narrow stretch can't run from 300 m to 200 m"
+  expect complaint(`"400 m"`, `"3 km"`).starts_with("a narrow stretch ends at 3 km, but")
+  expect complaint(`"Greens"`, `"reds"`) == "reds appears twice in the teams"
+  expect complaint(`"Bea"`, `"Ada"`) == "Ada appears twice in Reds"
+  expect complaint(`"our_team": "Reds"`, `"our_team": "Golds"`)
+    == "our_team is Golds, which isn't one of the teams"
+  expect complaint(`["5 km in 20:20"]`, "[]") == "#2 of Blues needs at least one time trial"
+  expect complaint(`"name": "Reds",`, `"name": "Reds", "runners": []}, {"name": "Golds",`)
+    == "Reds has no runners to plan for"
+}
+
+test "mistakes in the plans" {
+  expect complaint(`"Own pace"`, `"Pack"`) == "Pack appears twice in the plans"
+  expect complaint(`{"name": "Own pace"}, {"name": "Pack", "packs": [{"until": "1 km"}]}`, "")
+    == "there has to be at least one plan"
+  expect complaint(whole_team_pack, each(`{"until": "0 m"}`, `{"until": "2 mi"}`))
+    .contains("no later than the finish at 2 km")
+  expect complaint(whole_team_pack, `{"runners": ["Ada", "#1"], "until": "1 km"}`)
+    == `plan "Pack" names #1, who isn't in Reds`
+  expect complaint(whole_team_pack, `{"runners": ["Ada"], "until": "1 km"}`)
+    == `a pack in plan "Pack" needs at least two runners`
+  expect complaint(whole_team_pack, `{"runners": ["Ada", "Bea"], "pacer": "Cleo", "until": "1 km"}`)
+    == `Cleo paces a pack in plan "Pack" that she isn't in`
+  expect complaint(whole_team_pack, "{whole_team_pack}, {whole_team_pack}")
+    == `Ada appears twice in the packs of plan "Pack"`
+}
