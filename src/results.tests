@@ -1,0 +1,21 @@
+import ./helpers { small_meet }
+import ./packs { Plan }
+
+test "a plan's results don't depend on the other plans, or on its name" (
+  seed: Int,
+  race_number: u8,
+) {
+  entered = meet.read(small_meet)
+  [own_pace, pack] = entered.plans else panic("there are two plans")
+  usual = run_plans(entered, seed, race_number)
+  shuffled = Meet { ..entered, plans: [pack, Plan { ..pack, name: "again" }, own_pace] }
+  expect run_plans(shuffled, seed, race_number) == [usual[1], usual[1], usual[0]]
+}
+
+test "a runner whom no plan touches has the same day under each" (seed: Int, race_number: u8) {
+  // The lone runner is made so fast that she's clear of the field from the first second.
+  entered = meet.read(helpers.small_meet_with("5 km in 17:30", "5 km in 8:00"))
+  [apart, packed] = run_plans(entered, seed, race_number) else panic("there are two plans")
+  expect apart.outcome.traces[6] == packed.outcome.traces[6]
+  expect apart.outcome.traces[3] != packed.outcome.traces[3]
+}
