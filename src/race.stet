@@ -17,6 +17,9 @@ pub const low_percent = 20
 // Emptying the reserve this near the line is good pacing, and isn't reported as running out.
 pub const final_sprint = 50 * meter
 
+// Runners fan out to race for the line, and give up their shelter.
+const home_straight = 200 * meter
+
 pub data Reading { time: Int, reserve_per_mille: Int }
 
 // One runner's race, with a reading for each mark, and where her reserve first got low and ran out.
@@ -71,7 +74,13 @@ fn Race.choose_strides(self, setup: Setup) -> List<Stride?> {
   is_sheltered = traffic.sheltered(@running.map(id => @bodies[id].position))
   for rank, id in @running {
     section = setup.course.section_at(@bodies[id].position)
-    cost = if is_sheltered[rank] { section.sheltered_cost } else { section.cost }
+    has_fanned_out = setup.course.length - @bodies[id].position <= home_straight
+    cost = if is_sheltered[rank] and not has_fanned_out {
+      section.sheltered_cost
+    } else {
+      section.cost
+    }
+
     wanted = pacing.own_speed(@bodies[id], setup.usual[id].sustainable, setup.course, cost)
     strides[id] = Stride { cost, wanted }
   }

@@ -78,6 +78,11 @@ test "in a headwind, shelter lets a slower runner keep up" {
   expect towed.finish_time() < alone.finish_time() - 20 * second
 }
 
+test "a runner who was towed loses touch in the home straight" {
+  setup = setup_for(flat(5000), [holding(3900), holding(4000)], wind: wind_from(:n, 5))
+  expect second < spread(usual_race(setup), 1) < 3 * second
+}
+
 test "a faster runner is stuck in single file, but gets by where there's room for two" {
   runners = [holding(3500), holding(4500)]
   expect usual_race(setup_for(flat(1000), runners, [narrow(0, 1000, 1)])).finish_order == [0, 1]

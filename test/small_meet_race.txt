@@ -11,7 +11,7 @@ Finish  Points  Runner  Team      Time
      3       2  #1      Blues   7:26.7
      4       3  #2      Blues   8:00.6
      5       4  Bea     Reds    8:05.3
-     6     (5)  #3      Blues   8:05.7
+     6     (5)  #3      Blues   8:05.8
      7     (6)  Cleo    Reds    8:28.2
 
 Race 1 of seed 1: Pack
