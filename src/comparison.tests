@@ -1,0 +1,35 @@
+import ./helpers { small_meet, small_meet_with }
+
+test "the totals are those of the races that the race command shows, across batches" {
+  entered = meet.read(small_meet)
+  races = batch_size + 2
+  singly = List.filled_by(races, at => results.run_plans(entered, 7, at + 1)[1])
+  totals = run(entered, 7, races)[1]
+  expect totals.standings == singly.filter_map(race => race.standings[1])
+
+  cleo = totals.runners[2]
+  traces = singly.map(race => race.outcome.traces[5])
+  expect cleo.times.last() == traces.sum(trace => trace.finish_time())
+  lows = traces.filter_map(trace => trace.low_at)
+  expect cleo.low == Occurrences { count: lows.size, positions: lows.sum() }
+}
+
+test "an incomplete team has no standings, but its runners have times" {
+  totals = run(meet.read(small_meet_with(`"scorers": 2`, `"scorers": 4`)), 1, 3)[0]
+  expect totals.standings.is_empty() and totals.runners.all(runner => runner.times[0] > 0)
+}
+
+fn scoring(scores: [Int]) -> List<Standing> { scores.map(score => Standing { score, place: 1 }) }
+
+test "plans are compared day by day, so a steady gain shows through days that vary widely" {
+  steady = difference(scoring([29, 58, 89]), scoring([30, 60, 90]))
+  expect (steady.better_days, steady.worse_days) == (3, 0) and steady.is_beyond_chance()
+  mixed = difference(scoring([27, 61]), scoring([30, 60]))
+  expect mixed == Difference { mean: -1.0, margin: 4.0, better_days: 1, worse_days: 1 }
+  expect not mixed.is_beyond_chance()
+}
+
+test "one race, or no difference at all, settles nothing" {
+  expect not difference(scoring([15]), scoring([50])).is_beyond_chance()
+  expect not difference(scoring([30, 40]), scoring([30, 40])).is_beyond_chance()
+}
