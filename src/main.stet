@@ -2,13 +2,20 @@ import cli
 import io
 import system
 import ./meet
+import ./report
 import ./results
 
 // Compares cross-country race plans by the team score that they lead to.
 data Options { command: Command }
 
 type Command =
+  | compare(file: cli.File, CompareOptions)  // compare the plans in a meet file, and print splits
   | race(file: cli.File, RaceOptions)  // print the full results of one seeded race, under each plan
+
+data CompareOptions {
+  races: Count = 500,  // how many races to run under each plan
+  seed: Int = 1,       // chooses the good and bad days
+}
 
 data RaceOptions {
   number: Count = 1,  // which race to show
@@ -18,16 +25,17 @@ data RaceOptions {
 type Count = Int where it >= 1
 
 Options is cli.Cli { command as "COMMAND" }
+CompareOptions is cli.Cli
 RaceOptions is cli.Cli
 
-// Reads the meet, and prints what `report` makes of it.
-fn print_report(file: cli.File, report: fn(meet.Meet) -> Text) -> u8 {
+// Reads the meet, and prints what `describe` makes of it.
+fn print_report(file: cli.File, describe: fn(meet.Meet) -> Text) -> u8 {
   text = io.read_text(file.path()) catch e { return io.report(2, "xcplan: {e}") }
   entered = meet.read(text) catch mistake {
     return io.report(1, "xcplan: {file}: {system.unquoted_line(mistake.message)}")
   }
 
-  io.with_stdout(add => add(report(entered))) catch e {
+  io.with_stdout(add => add(describe(entered))) catch e {
     return io.report(3, "xcplan: the output is incomplete: {e}")
   }
 
@@ -37,6 +45,8 @@ fn print_report(file: cli.File, report: fn(meet.Meet) -> Text) -> u8 {
 fn main() -> u8 {
   options = cli.read<Options>("xcplan") catch e { return cli.report(e) }
   match options.command {
+    :compare(file, compare) =>
+      print_report(file, entered => report.compare(entered, compare.seed, compare.races))
     :race(file, race) =>
       print_report(file, entered => results.sheet(entered, race.seed, race.number))
   }

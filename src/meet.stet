@@ -12,7 +12,7 @@ import ./race { Setup }
 import ./scoring { Rules }
 import ./traffic { Narrow }
 import ./trials { Trial }
-import ./units { Length }
+import ./units { Length, Unit }
 
 type Name = Text
   where not it.is_blank() and not it.char_list().any(c => c.is_unsafe_to_print()),
@@ -26,6 +26,7 @@ data MeetFile {
   variation: Variation = Variation {},
   teams: List<TeamEntry>,
   plans: List<PlanEntry>,
+  unit: Unit = :mi,
 }
 
 MeetFile is Json
@@ -47,6 +48,7 @@ pub data Meet {
   teams: List<Text>,
   our_team: Int,
   runners: List<Runner>,
+  unit: Unit,
   plans: List<Plan> = [],
 }
 
@@ -178,6 +180,7 @@ pub fn read(text: Str) -> Meet {
     teams,
     our_team,
     runners,
+    unit: file.unit,
   }
 
   Meet { ..meet, plans: file.plans.map(plan => meet.read_plan(plan)) }

@@ -91,3 +91,17 @@ pub fn clock_tenths(milliseconds: Int) -> Text {
   tenths = (milliseconds + 50) / 100
   "{clock(tenths / 10 * second)}.{tenths % 10}"
 }
+
+// The unit that a report is in.
+pub table Unit | millimeters: Int {
+  mi           | mile
+  km           | kilometer
+}
+
+// Such as "2.48 mi".
+pub fn Unit.distance(self, millimeters: Int) -> Text {
+  "{(F64(millimeters) / F64(@millimeters)).to_fixed(2)} {@name}"
+}
+
+// Such as "6:42/mi", for a speed in millimeters a second.
+pub fn Unit.pace(self, speed: Int) -> Text { "{clock(@millimeters * second / speed)}/{@name}" }

@@ -37,3 +37,8 @@ test "a printed time reads back" (tenths: u16) {
   time = 100 + Int(tenths) * 100
   expect read_time(clock_tenths(time)) == time
 }
+
+test "distances and paces are in the report's unit" {
+  expect (Unit.mi.distance(5 * kilometer), Unit.km.distance(mile)) == ("3.11 mi", "1.61 km")
+  expect (Unit.mi.pace(4000), Unit.km.pace(4000)) == ("6:42/mi", "4:10/km")
+}

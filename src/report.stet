@@ -1,0 +1,109 @@
+// The report that compares the plans.
+
+import unicode
+import ./comparison { PlanTotals }
+import ./meet { Meet }
+import ./units { meter }
+
+// Only all or none is shown as 100% or 0%.
+pub fn percent(count: Int, total: Int) -> Text {
+  rounded = (200 * count + total) / (2 * total)
+  if rounded == 0 and count > 0 { return "<1%" }
+  if rounded == 100 and count < total { return ">99%" }
+  "{rounded}%"
+}
+
+pub fn average(sum: Int, count: Int) -> Text { (F64(sum) / F64(count)).to_fixed(1) }
+
+fn heading(meet: Meet, seed: Int, races: Int) -> Text {
+  wind = if meet.wind is some(blowing) {
+    "wind {blowing.speed} from the {blowing.from.name.upper_ascii()}"
+  } else {
+    "no wind"
+  }
+
+  """
+    {meet.teams[meet.our_team]}: {meet.unit.distance(meet.setup.course.length)}, {wind}, {meet.runners.size.with_noun("runner", "runners")} in {meet.teams.size.with_noun("team", "teams")}
+    Every plan runs the same {races.with_noun("race", "races")}, from seed {seed}.
+
+    """
+}
+
+fn fitness_table(meet: Meet) -> Text {
+  var rows: List<List<Text>> = [["Runner", "Sustainable pace", "Reserve"]]
+  for id in meet.our_runners() {
+    (runner, usual) = (meet.runners[id], meet.setup.usual[id])
+    rows.push([
+      runner.name,
+      meet.unit.pace(usual.sustainable),
+      "{(usual.capacity + meter / 2) / meter} m",
+      if runner.is_reserve_measured { "" } else { "assumed: add a much shorter or longer trial" },
+    ])
+  }
+
+  unicode.format_table(rows, [:left, :right, :right])
+}
+
+// The scores that the middle eight races in ten fall between.
+fn usual_range(plan: PlanTotals) -> Text {
+  scores = plan.standings.map(standing => standing.score).sorted()
+  tail = scores.size / 10
+  "{scores[tail]}-{scores[scores.size - 1 - tail]}"
+}
+
+fn score_table(meet: Meet, totals: [PlanTotals], races: Int) -> Text {
+  var rows: List<List<Text>> = [
+    ["Plan", "Score", "Usually", "Place", "Wins", "Against {meet.plans[0].name}"],
+  ]
+  for at, plan in totals {
+    change = comparison.difference(plan.standings, totals[0].standings)
+    rows.push([
+      meet.plans[at].name,
+      average(plan.total_score(), races),
+      usual_range(plan),
+      average(plan.standings.sum(standing => standing.place), races),
+      percent(plan.standings.count(standing => standing.place == 1), races),
+      if at == 0 {
+        ""
+      } else {
+        "better in {percent(change.better_days, races)}, worse in {percent(change.worse_days, races)}"
+      },
+    ])
+  }
+
+  unicode.format_table(rows, [:left, :right, :right, :right, :right])
+}
+
+// Sets the plan with the lowest average score against the next lowest.
+fn verdict(meet: Meet, totals: [PlanTotals]) -> Text {
+  ranked = List.filled_by(totals.size, at => at).sorted_by(at => totals[at].total_score())
+  [best, next, ..] = ranked else return "Add a second plan to compare with this one.\n"
+  (best_name, next_name) = (meet.plans[best].name, meet.plans[next].name)
+  change = comparison.difference(totals[best].standings, totals[next].standings)
+  if not change.is_beyond_chance() {
+    return "{best_name} and {next_name} score best, and are too close to call from these races.\n"
+  }
+
+  "{best_name} scores best, {change.mean.abs().to_fixed(2)} points lower than {next_name} on average.\n"
+}
+
+fn score_sections(meet: Meet, totals: [PlanTotals], races: Int) -> List<Text> {
+  if totals[0].standings.is_empty() {
+    entered = meet.our_runners().size.with_noun("runner", "runners")
+    return [
+      "{meet.teams[meet.our_team]} has {entered} and needs {meet.rules.scorers} to score, so no plan has a team score.\n",
+    ]
+  }
+
+  [
+    "Team scores (averages, and lower is better)\n" + score_table(meet, totals, races),
+    verdict(meet, totals),
+  ]
+}
+
+pub fn compare(meet: Meet, seed: Int, races: Int) -> Text {
+  totals = comparison.run(meet, seed, races)
+  var sections: List<Text> = [heading(meet, seed, races), fitness_table(meet)]
+  sections.append(score_sections(meet, totals, races))
+  sections.join("\n")
+}
