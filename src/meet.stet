@@ -27,6 +27,7 @@ data MeetFile {
   teams: List<TeamEntry>,
   plans: List<PlanEntry>,
   unit: Unit = :mi,
+  splits: List<Length>?,
 }
 
 MeetFile is Json
@@ -49,6 +50,7 @@ pub data Meet {
   our_team: Int,
   runners: List<Runner>,
   unit: Unit,
+  splits: List<Length>,  // in order, and short of the finish
   plans: List<Plan> = [],
 }
 
@@ -140,6 +142,21 @@ fn Meet.read_plan(self, entry: PlanEntry) -> Plan {
   plan
 }
 
+// Unless the file lists them, there's a split at each whole unit. The finish is always shown, so it
+// isn't one of them.
+fn read_splits(file: MeetFile, course: Course) -> List<Length> {
+  unit = file.unit
+  listed = file.splits else return List.filled_by((course.length - 1) / unit.millimeters, at => {
+    Length { millimeters: (at + 1) * unit.millimeters, written: "{at + 1} {unit.name}" }
+  })
+
+  for split in listed { check_on_course("there's a split", split, course) }
+  var splits = listed.filter(split => split.millimeters < course.length)
+  splits.sort_by(split => split.millimeters)
+  splits.dedup_by(split => split.millimeters)
+  splits
+}
+
 fn decode(text: Str) -> MeetFile {
   json.decode_strict<MeetFile>(text) catch e {
     message = "{e}"
@@ -171,7 +188,9 @@ pub fn read(text: Str) -> Meet {
   }
 
   check_distinct(file.plans.map(plan => plan.name), "the plans")
-  setup = Setup { course, narrows: file.course.narrows, usual, marks: [course.length] }
+  splits = read_splits(file, course)
+  marks = splits.map(split => split.millimeters) + [course.length]
+  setup = Setup { course, narrows: file.course.narrows, usual, marks }
   meet = Meet {
     setup,
     wind: file.wind,
@@ -181,6 +200,7 @@ pub fn read(text: Str) -> Meet {
     our_team,
     runners,
     unit: file.unit,
+    splits,
   }
 
   Meet { ..meet, plans: file.plans.map(plan => meet.read_plan(plan)) }

@@ -19,6 +19,17 @@ test "a pack is the whole team at its slowest runner's pace, unless the plan say
     == [Pack { members: [5, 4], pacer: 4, strongest: 4, until: 2_000_000 }]
 }
 
+fn splits_with(settings: Str) -> List<Text> {
+  read(small_meet_with(`"wind"`, "{settings} \"wind\"")).splits.map(split => split.written)
+}
+
+test "splits are at each whole unit, or else where the file says, in order" {
+  expect splits_with("") == ["1 mi"]
+  expect splits_with(`"unit": "km",`) == ["1 km"]
+  expect splits_with(`"splits": ["1 mi", "2 km", "400 m", "0.4 km"],`) == ["400 m", "1 mi"]
+  expect splits_with(`"splits": ["2 mi"],`) fails Mistake { .. }
+}
+
 fn complaint(piece: Str, replacement: Str) -> Text {
   _ = read(small_meet_with(piece, replacement)) catch mistake { return mistake.message }
   "accepted"

@@ -2,18 +2,10 @@
 
 import unicode
 import ./comparison { PlanTotals }
+import ./figures { average, percent }
 import ./meet { Meet }
+import ./splits
 import ./units { meter }
-
-// Only all or none is shown as 100% or 0%.
-pub fn percent(count: Int, total: Int) -> Text {
-  rounded = (200 * count + total) / (2 * total)
-  if rounded == 0 and count > 0 { return "<1%" }
-  if rounded == 100 and count < total { return ">99%" }
-  "{rounded}%"
-}
-
-pub fn average(sum: Int, count: Int) -> Text { (F64(sum) / F64(count)).to_fixed(1) }
 
 fn heading(meet: Meet, seed: Int, races: Int) -> Text {
   wind = if meet.wind is some(blowing) {
@@ -105,5 +97,10 @@ pub fn compare(meet: Meet, seed: Int, races: Int) -> Text {
   totals = comparison.run(meet, seed, races)
   var sections: List<Text> = [heading(meet, seed, races), fitness_table(meet)]
   sections.append(score_sections(meet, totals, races))
+  sections.push(splits.legend)
+  for at, plan in totals {
+    sections.push("Target splits: {meet.plans[at].name}\n" + splits.table_for(meet, plan, races))
+  }
+
   sections.join("\n")
 }

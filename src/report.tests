@@ -1,11 +1,6 @@
 import ./helpers { small_meet, small_meet_with }
 import ./standings { Standing }
 
-test "a rare or a near-certain event isn't rounded to never or always" {
-  expect [0, 1, 5, 500, 999, 1000].map(count => percent(count, 1000))
-    == ["0%", "<1%", "1%", "50%", ">99%", "100%"]
-}
-
 fn scoring(scores: [Int]) -> PlanTotals {
   PlanTotals { standings: scores.map(score => Standing { score, place: 1 }), runners: [] }
 }

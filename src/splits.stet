@@ -1,0 +1,56 @@
+// Target splits for one plan, and where each runner's reserve gets low.
+
+import unicode
+import ./comparison { Occurrences, PlanTotals, RunnerTotals }
+import ./figures { average, percent }
+import ./meet { Meet }
+import ./race { final_sprint, low_percent }
+import ./units { Unit, meter }
+
+pub const legend: Text = """
+  A split is her average time from the start, with the reserve that she has left. The reserve is
+  low at {low_percent}%, and runs out if it's empty more than {final_sprint / meter} m from the finish.
+
+  """
+
+// Says where it happened on average, and how often if that isn't every time.
+fn where_and_how_often(event: Occurrences, races: Int, unit: Unit) -> Text {
+  if event.count == 0 { return "never" }
+  distance = unit.distance(event.positions / event.count)
+  if event.count == races {
+    distance
+  } else {
+    "{distance} on {percent(event.count, races)} of days"
+  }
+}
+
+fn mark_at(meet: Meet, position: Int) -> Int {
+  meet.setup.marks.find(position) else panic("a reading was asked for there")
+}
+
+fn row_for(meet: Meet, runner: RunnerTotals, races: Int) -> List<Text> {
+  var row: List<Text> = [meet.runners[runner.id].name]
+  for split in meet.splits {
+    mark = mark_at(meet, split.millimeters)
+    reserve = percent(runner.reserves[mark], 1000 * races)
+    row.push("{units.clock(runner.times[mark] / races)} {reserve.pad_start(4)}")
+  }
+
+  row + [
+    units.clock(runner.times[mark_at(meet, meet.setup.course.length)] / races),
+    average(runner.finishes, races),
+    where_and_how_often(runner.low, races, meet.unit),
+    where_and_how_often(runner.empty, races, meet.unit),
+  ]
+}
+
+pub fn table_for(meet: Meet, plan: PlanTotals, races: Int) -> Text {
+  var header: List<Text> = ["Runner"], alignments: List<unicode.Align> = [:left]
+  header.append(meet.splits.map(split => split.written))
+  header.append(["Finish", "Overall", "Reserve low at", "Runs out at"])
+  alignments.grow_by(meet.splits.size + 2, :right)
+  unicode.format_table(
+    [header] + plan.runners.map(runner => row_for(meet, runner, races)),
+    alignments,
+  )
+}
