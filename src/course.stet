@@ -100,6 +100,16 @@ pub fn Course.section_at(self, position: Int) -> Section {
   @sections[@sections.partition_point(section => section.to <= position)]
 }
 
+pub fn Course.elevation_at(self, position: Int) -> Int {
+  require 0 < position <= @length
+
+  next = @profile.partition_point(point => point.at.millimeters < position)
+  (start, end) = (@profile[next - 1], @profile[next])
+  rise = end.elevation.millimeters - start.elevation.millimeters
+  run = end.at.millimeters - start.at.millimeters
+  start.elevation.millimeters + rise * (position - start.at.millimeters) / run
+}
+
 // The work from this position to the finish, without shelter.
 pub fn Section.work_left(self, position: Int) -> Int {
   @work_after + ((@to - position) * @cost).ceil_div(flat_cost)

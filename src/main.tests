@@ -8,6 +8,16 @@ fn with_meet(text: Str, scene: fn()) {
 }
 
 const results_sheet: Str = embed "../test/small_meet_race.txt"
+const comparison_report: Str = embed "../test/small_meet_compare.txt"
+
+test "compare prints the same report for the same seed, and another for another" with scenarios {
+  with_meet(small_meet, () => {
+    expect run_command("compare meet.json --races 20")
+      == CommandResult { stdout: comparison_report }
+    other = run_command("compare meet.json --races 20 --seed 2").stdout
+    expect other.contains("from seed 2") and other.replace("seed 2", "seed 1") != comparison_report
+  })
+}
 
 test "race prints the results under each plan" with scenarios {
   with_meet(small_meet, () => {

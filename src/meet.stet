@@ -58,6 +58,17 @@ pub fn Meet.our_runners(self) -> List<Int> {
   List.filled_by(@runners.size, id => id).filter(id => @runners[id].team == @our_team)
 }
 
+// Which of a runner's readings is the one at this split or chart mark.
+pub fn Meet.reading_at(self, position: Int) -> Int {
+  @setup.marks.find(position) else panic("a reading was asked for there")
+}
+
+// Where each column of the reserve chart ends. The last is at the finish.
+pub fn chart_marks(course: Course) -> List<Int> {
+  columns = 50
+  List.filled_by(columns, column => ((column + 1) * course.length).ceil_div(columns))
+}
+
 fn check_distinct(names: [Text], place: Str) {
   var seen = Set<Text>()
   for name in names {
@@ -189,7 +200,8 @@ pub fn read(text: Str) -> Meet {
 
   check_distinct(file.plans.map(plan => plan.name), "the plans")
   splits = read_splits(file, course)
-  marks = splits.map(split => split.millimeters) + [course.length]
+  var marks = (splits.map(split => Int(split.millimeters)) + chart_marks(course)).sorted()
+  marks.dedup()
   setup = Setup { course, narrows: file.course.narrows, usual, marks }
   meet = Meet {
     setup,

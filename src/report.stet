@@ -1,6 +1,7 @@
 // The report that compares the plans.
 
 import unicode
+import ./chart
 import ./comparison { PlanTotals }
 import ./figures { average, percent }
 import ./meet { Meet }
@@ -102,5 +103,6 @@ pub fn compare(meet: Meet, seed: Int, races: Int) -> Text {
     sections.push("Target splits: {meet.plans[at].name}\n" + splits.table_for(meet, plan, races))
   }
 
+  sections.push(chart.draw(meet, totals, races))
   sections.join("\n")
 }

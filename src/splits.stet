@@ -24,20 +24,16 @@ fn where_and_how_often(event: Occurrences, races: Int, unit: Unit) -> Text {
   }
 }
 
-fn mark_at(meet: Meet, position: Int) -> Int {
-  meet.setup.marks.find(position) else panic("a reading was asked for there")
-}
-
 fn row_for(meet: Meet, runner: RunnerTotals, races: Int) -> List<Text> {
   var row: List<Text> = [meet.runners[runner.id].name]
   for split in meet.splits {
-    mark = mark_at(meet, split.millimeters)
+    mark = meet.reading_at(split.millimeters)
     reserve = percent(runner.reserves[mark], 1000 * races)
     row.push("{units.clock(runner.times[mark] / races)} {reserve.pad_start(4)}")
   }
 
   row + [
-    units.clock(runner.times[mark_at(meet, meet.setup.course.length)] / races),
+    units.clock(runner.times[meet.reading_at(meet.setup.course.length)] / races),
     average(runner.finishes, races),
     where_and_how_often(runner.low, races, meet.unit),
     where_and_how_often(runner.empty, races, meet.unit),
