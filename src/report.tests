@@ -22,3 +22,39 @@ test "an incomplete team is told why it has no score" {
   text = compare(meet.read(small_meet_with(`"scorers": 2`, `"scorers": 4`)), 1, 3)
   expect text.contains("Reds has 3 runners and needs 4 to score") and not text.contains("Wins")
 }
+
+table Edge           | piece: Str                       | replacement: Str {
+  gale               | `"8 mph"`                        | `"20 m/s"`
+  cliff              | `"20 m"`                         | `"-500 m"`
+  all_single_file    | `"from": "300 m", "to": "400 m"` | `"from": "0 m", "to": "2 km"`
+  pack_to_the_line   | `"until": "1 km"`                | `"until": "2 km", "pacer": "Ada"`
+  pack_for_a_step    | `"Own pace"}`                    | `"Brief", "packs": [{"until": "0.001 m"}]}`
+  walker             | "5 km in 22:00"                  | "800 m in 20:00"
+  flier              | "5 km in 17:30"                  | "12 km in 16:40"
+  tiny_reserve       | "5 km in 20:30"                  | `1601 m in 6:40", "3201 m in 13:20`
+  huge_reserve       | "5 km in 19:50"                  | `600 km in 0:01", "1000 km in 9000:00`
+  wild_days          | `"wind"`                         | `"variation": {"speed_percent": 10, "reserve_percent": 30}, "wind"`
+  empty_team         | `"teams": [`                     | `"teams": [{"name": "Golds", "runners": []},`
+  endless_displacers | `"displacers": 1`                | `"displacers": 9223372036854775807`
+  split_at_the_gun   | `"plans"`                        | `"splits": ["0.001 m"], "plans"`
+}
+
+test "any mix of extreme settings gives a report" (edges: List<Edge>, seed: Int) {
+  var text: Text = small_meet
+  for edge in Set.of(edges) { text = text.replace(edge.piece, edge.replacement) }
+  expect compare(meet.read(text), seed, 2).contains("Target splits: Pack")
+}
+
+test "each extreme setting applies to the meet" {
+  edge = each(Edge.all)
+  expect compare(meet.read(small_meet_with(edge.piece, edge.replacement)), 1, 2).contains("Wins")
+}
+
+test "a course that's shorter than one step gives a report" {
+  text = """
+    \{"our_team": "A", "scoring": \{"scorers": 1, "displacers": 0, "tiebreaks": []},
+    "course": \{"profile": [\{"at": "0 m", "elevation": "0 m"}, \{"at": "0.01 m", "elevation": "0 m"}]},
+    "teams": [\{"name": "A", "runners": [\{"trials": ["5 km in 20:00"]}]}], "plans": [\{"name": "P"}]}
+    """
+  expect compare(meet.read(text), 1, 1).contains("Add a second plan")
+}

@@ -1,0 +1,32 @@
+#!/bin/sh
+# Runs the built program, $PROGRAM, on the example meet.
+set -eu
+meet="$(dirname "$0")/../examples/invitational.json"
+
+# The report is the same on one core as on many.
+"$PROGRAM" compare "$meet" --races 100 > many
+STET_CORES=1 "$PROGRAM" compare "$meet" --races 100 > one
+diff many one
+[ "$(grep -c '^Target splits: ' many)" = 4 ]
+
+# Waiting for the slowest runner costs points when there's no wind to shelter from.
+grep -v '"wind"' "$meet" > calm.json
+"$PROGRAM" compare calm.json --races 100 > calm
+awk '/^Own pace +[0-9]/ { own = $3 } /^Team pack +[0-9]/ { pack = $3 } END { exit !(own > 0 && pack > own + 3) }' calm
+
+# Each printed score is the sum of the places printed for that team's runners.
+"$PROGRAM" race "$meet" --number 3 > sheet
+awk -F '  +' '
+  { sub(/^ +/, "") }
+  /^Race / { race++ }
+  NF == 4 && $3 ~ /^[0-9]+$/ { scores[race, $2] = $3; teams++ }
+  NF == 5 && $2 ~ /^[0-9]+$/ { sums[race, $4] += $2 }
+  END { for (key in scores) if (scores[key] != sums[key]) exit 1; exit teams != 20 }
+' sheet
+
+code=0
+echo '{}' > empty.json
+"$PROGRAM" compare empty.json > out 2> err || code=$?
+[ "$code" = 1 ]
+[ ! -s out ]
+grep -q 'is needed' err
