@@ -64,6 +64,17 @@ pub fn number_places(order: [Int], team_count: Size, rules: Rules) -> List<Finis
       and if result[at].place is some(place) { place == 1 + places_taken(order, rules, at) }
   }
 
+  // Nobody is charged more than where she finished, or as much as someone she beat.
+  claim every at in 0..order.size {
+    if result[at].place is some(place) { 1 <= place <= at + 1 }
+  }
+
+  claim every behind in 0..order.size {
+    every at in 0..behind {
+      if result[at].place is some(better) and result[behind].place is some(worse) { better < worse }
+    }
+  }
+
   var team_sizes = List<Int>.filled(team_count, 0)
   for at, team in order {
     invariant team_sizes.size == team_count
