@@ -122,7 +122,6 @@ pub fn team_scores(order: [Int], team_count: Size, rules: Rules) -> List<Int?> {
   finishers = number_places(order, team_count, rules)
   var totals = List<Int>.filled(team_count, 0)
   for at, finisher in finishers {
-    invariant totals.size == team_count
     invariant every team in 0..team_count { totals[team] == points(order, rules, team, at) }
 
     if finisher.is_scorer {
