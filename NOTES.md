@@ -17,3 +17,28 @@
 5. Every plan faces the same good and bad days, and the same file and seed give the same answer.
 6. Nobody passes in a single-file stretch.
 7. A mistake in my meet file is pointed out, and never raced as if I had meant it.
+
+## Other rules that a user would notice
+- Trials are fitted by least squares to `distance = sustainable speed × time + reserve`. If the
+  longest is less than 1.5 times the shortest, the reserve is taken to be 200 m.
+- Trials are refused if they leave under 1 m of reserve, or give a speed outside 0.5 to 12 m/s.
+- A slope over 50%, a wind over 20 m/s and a length over 1000 km are refused.
+- Names are compared without regard to case, and a runner can be in only one pack of a plan.
+- A runner's effort is at most 150% of her sustainable speed. Easing off refills the reserve by a
+  quarter of the slack. Once it's empty she's held to 90% until a fifth of it is back.
+- A grade g multiplies the cost of running by `1 + 3.3g + 18g²`. The air's cost is worked out for a
+  runner at 4.5 m/s, and is the same for everyone.
+- Shelter is 0.5 to 3 m behind a runner of any team. There's none in the last 200 m.
+- She starts at her usual day's pace, and has adjusted to a good or a bad day by halfway. She pushes
+  on hard ground and eases off on easy ground, by up to a tenth of her effort.
+- Where N fit abreast, she stays 1.5 m behind the Nth runner ahead of her, so a crowd queues to get in.
+- A pack goes at its pacer's own pace, with its strongest runner a stride ahead. Members change pace
+  by up to a tenth to keep their places, but don't wait where the pack can't fit abreast. One who
+  empties her reserve leaves the pack for good.
+- Everyone finishes, so a team is incomplete only if it enters too few. If ours is, it still gets splits.
+- There are no dead heats. Of two who finish in the same millisecond, the one who was ahead wins, and
+  the order off the start line is part of the seeded day.
+- Teams that no tiebreak separates share a place, and a shared first place counts as a win.
+- Days are dealt to runners in the file's order, so adding or moving a runner deals them afresh.
+- "Usually" is the range of the middle 80% of scores. The best two plans are too close to call if
+  their day-by-day difference is within two standard errors.
