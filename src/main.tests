@@ -26,6 +26,71 @@ test "race prints the results under each plan" with scenarios {
   })
 }
 
+// With no variation these finish in the order Greens, Reds, Blues, Blues, Reds, Blues. So the two
+// complete teams are level, Reds have the better first runner, and Blues the better last scorer.
+fn level_meet(scoring: Str) -> Text {
+  """
+    \{"our_team": "Reds", "scoring": \{"scorers": 2, {scoring}},
+    "variation": \{"speed_percent": 0, "reserve_percent": 0},
+    "course": \{"profile": [\{"at": "0 m", "elevation": "0 m"}, \{"at": "1 km", "elevation": "0 m"}]},
+    "plans": [\{"name": "Own pace"}],
+    "teams": [
+      \{"name": "Reds", "runners": [\{"trials": ["1 km in 3:10"]}, \{"trials": ["1 km in 3:40"]}]},
+      \{"name": "Blues", "runners": [
+        \{"trials": ["1 km in 3:20"]}, \{"trials": ["1 km in 3:30"]}, \{"trials": ["1 km in 3:50"]}
+      ]},
+      \{"name": "Greens", "runners": [\{"trials": ["1 km in 3:00"]}]}
+    ]}
+    """
+}
+
+// The lines of a report, with single spaces between their columns.
+fn rows_of(report: Str) -> List<Text> { report.lines().map(line => line.words().list().join(" ")) }
+
+// `sheet` is the rows of the two complete teams in one race, and `averages` is our row over many.
+data Ruling { scoring: Text, sheet: List<Text>, averages: Text }
+
+test "both commands score by the file's rules" with scenarios {
+  ruling = each(
+    Ruling {
+      scoring: `"displacers": 1, "tiebreaks": ["first_runner", "last_scorer"]`,
+      sheet: ["1 Reds 5 1 4", "2 Blues 5 2 3 (5)"],
+      averages: "Own pace 5.0 5-5 1.0 100%",
+    },
+    Ruling {
+      scoring: `"displacers": 1, "tiebreaks": ["last_scorer", "first_runner"]`,
+      sheet: ["1 Blues 5 2 3 (5)", "2 Reds 5 1 4"],
+      averages: "Own pace 5.0 5-5 2.0 0%",
+    },
+    Ruling {
+      scoring: `"displacers": 0, "tiebreaks": []`,
+      sheet: ["1 Reds 5 1 4", "1 Blues 5 2 3"],
+      averages: "Own pace 5.0 5-5 1.0 100%",
+    },
+    Ruling {
+      scoring: `"displacers": 0, "tiebreaks": ["next_runner"], "places": "overall"`,
+      sheet: ["1 Blues 7 3 4 (6)", "2 Reds 7 2 5"],
+      averages: "Own pace 7.0 7-7 2.0 0%",
+    },
+  )
+
+  with_meet(level_meet(ruling.scoring), () => {
+    expect rows_of(run_command("race meet.json").stdout)[3..6]
+      == ruling.sheet + ["- Greens - incomplete"]
+    expect rows_of(run_command("compare meet.json --races 3").stdout).has(ruling.averages)
+  })
+}
+
+test "the seed changes the times only as far as the file's variation allows" with scenarios {
+  steady = level_meet(`"displacers": 1, "tiebreaks": []`)
+  text = each(steady, steady.replace(`"speed_percent": 0`, `"speed_percent": 1`))
+  with_meet(text, () => {
+    first = rows_of(run_command("race meet.json --seed 1").stdout)
+    second = rows_of(run_command("race meet.json --seed 2").stdout)
+    expect (first[1..] == second[1..]) == (text == steady)
+  })
+}
+
 test "a mistake in the meet exits with 1, and prints no results" with scenarios {
   with_meet(small_meet_with(`"Bea"`, `"Ada"`), () => {
     expect run_command("race meet.json")

@@ -180,6 +180,23 @@ fn decode(text: Str) -> MeetFile {
 }
 
 pub fn read(text: Str) -> Meet {
+  // The rules and the ground that get raced are the file's, with nothing dropped or reordered.
+  claim if succeeds {
+    json.decode_strict<MeetFile>(text) returns entered
+      and result.rules == entered.scoring
+      and result.variation == entered.variation
+      and result.setup.narrows == entered.course.narrows
+      and Course(entered.course.profile, entered.wind) returns ground
+      and result.setup.course == ground
+  }
+
+  // A runner's usual day comes from the teams alone, so no plan can change it.
+  claim if succeeds {
+    json.decode_strict<MeetFile>(text) returns entered
+      and read_runners(entered.teams) returns field
+      and (result.runners, result.setup.usual) == field
+  }
+
   file = decode(text)
   course = Course(file.course.profile, file.wind)
   for narrow in file.course.narrows { check_narrow(narrow, course) }

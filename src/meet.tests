@@ -1,4 +1,5 @@
 import ./helpers { small_meet, small_meet_with }
+import ./scoring { Numbering, Tiebreak }
 
 const whole_team_pack = `{"until": "1 km"}`
 
@@ -6,6 +7,48 @@ test "runners are numbered through the teams, and the anonymous by position" {
   meet = read(small_meet)
   expect meet.runners.map(runner => runner.name) == ["#1", "#2", "#3", "Ada", "Bea", "Cleo", "#1"]
   expect meet.our_runners() == [3, 4, 5]
+}
+
+test "each runner keeps her own team and trials" {
+  meet = read(small_meet)
+  expect meet.teams == ["Blues", "Reds", "Greens"] and meet.our_team == 1
+  expect meet.runners.map(runner => runner.team) == [0, 0, 0, 1, 1, 1, 2]
+
+  // With one trial of 5 km, that's 4800 m over its time. Ada's two are 3400 m and 830 s apart.
+  expect meet.setup.usual.map(usual => usual.sustainable)
+    == [4034, 3934, 3810, 4096, 3902, 3636, 4571]
+}
+
+test "any scoring rules read back as they were written" (
+  extra_scorers: u8,
+  displacers: u8,
+  tiebreaks: List<Tiebreak>,
+  places: Numbering,
+) {
+  scorers = 1 + Int(extra_scorers)
+  names = tiebreaks.map(tiebreak => "\"{tiebreak.name}\"").join(", ")
+  text = small_meet_with(
+    `"scorers": 2, "displacers": 1, "tiebreaks": ["next_runner"]`,
+    """
+      "scorers": {scorers}, "displacers": {displacers},
+      "tiebreaks": [{names}], "places": "{places.name}"
+      """,
+  )
+
+  expect read(text).rules == Rules { scorers, displacers, tiebreaks, places }
+}
+
+fn variation_with(settings: Str) -> Variation {
+  read(small_meet_with(`"wind"`, "\"variation\": {settings}, \"wind\"")).variation
+}
+
+test "the variation is the file's, and what's left out has its default" {
+  expect variation_with(`{"speed_percent": 3.25, "reserve_percent": 7}`)
+    == Variation { speed_percent: 3.25, reserve_percent: 7 }
+  expect variation_with(`{"speed_percent": 0}`)
+    == Variation { speed_percent: 0, reserve_percent: 10 }
+  expect read(small_meet).variation == Variation { speed_percent: 2, reserve_percent: 10 }
+  expect read(small_meet).rules.places is :team
 }
 
 test "a pack is the whole team at its slowest runner's pace, unless the plan says otherwise" {
