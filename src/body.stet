@@ -22,10 +22,12 @@ pub type Body {
   pub readonly reserve: Int,
   pub readonly position: Int = 0,
   pub readonly speed: Int = 0,
+  pub readonly is_empty: Bool = false,  // her last second used up the reserve
   pub readonly is_spent: Bool = false,
 }
   claim 0 <= @reserve <= @fitness.capacity and @position >= 0 and @speed >= 0
-  claim if @reserve == 0 { @is_spent and @speed > 0 }
+  claim if @reserve == 0 { @is_empty }
+  claim if @is_empty { @is_spent and @speed > 0 }
 
 pub fn Body.new(fitness: Fitness) -> Body { Body { fitness, reserve: fitness.capacity } }
 
@@ -41,7 +43,7 @@ pub fn Body.top_speed(self, cost: Cost) -> Int {
   jog = speed_at(sustainable * spent_percent / 100, cost)
 
   // If she empties at the top of a hill, even a jog down it could be faster than her climb.
-  if @reserve == 0 { min(jog, @speed * spent_percent / 100) } else { jog }
+  if @is_empty { min(jog, @speed * spent_percent / 100) } else { jog }
 }
 
 spec fn excess(body: Body, cost: Int) -> Int {
@@ -56,7 +58,7 @@ pub fn Body.run(edit self, wanted: Int, cost: Cost) {
 
   // An empty reserve slows her down, and holds her below her sustainable effort until a fifth of it
   // is back.
-  claim if old @reserve == 0 { @speed < old @speed }
+  claim if old @is_empty { @speed < old @speed }
   claim if old @is_spent { @speed * cost < @fitness.sustainable * flat_cost }
   claim if old @is_spent and @reserve * 5 < @fitness.capacity { @is_spent }
 
@@ -67,12 +69,23 @@ pub fn Body.run(edit self, wanted: Int, cost: Cost) {
 
   claim if excess(self, cost) <= 0 { @reserve >= old @reserve }
 
+  // Short of a sprint, only a spent runner fails to give what's asked. But she's never called empty
+  // while she could pay for another millimeter.
+  claim if 0 < @speed < wanted and wanted * cost <= @fitness.sustainable * 3 / 2 * flat_cost {
+    old @is_spent or @is_spent
+  }
+
+  claim if @is_empty { @reserve * flat_cost < cost }
+
   @speed = min(wanted, @top_speed(cost))
   @position += @speed
   spare = @fitness.sustainable - (@speed * cost).ceil_div(flat_cost)
 
+  // Speeds are whole millimeters, so on a climb she may be left a crumb that she can't spend.
+  has_given_all = @speed > 0 and (@speed + 1) * cost > (@fitness.sustainable + @reserve) * flat_cost
+
   // Easing off puts back only a quarter of what the same surge takes out.
   @reserve = if spare < 0 { @reserve + spare } else { min(@reserve + spare / 4, @fitness.capacity) }
-  @is_spent =
-    @reserve == 0 or (@is_spent and @reserve * 100 < @fitness.capacity * recovered_percent)
+  @is_empty = @reserve == 0 or has_given_all
+  @is_spent = @is_empty or (@is_spent and @reserve * 100 < @fitness.capacity * recovered_percent)
 }

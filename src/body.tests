@@ -47,3 +47,25 @@ test "she jogs until a fifth of her reserve is back, and can then race again" {
   body.run(5000, flat_cost)
   expect body.speed == 5000
 }
+
+// At this cost 4004 mm/s is an effort that she can give and 4005 isn't, so she can't spend the last
+// millimeter of her reserve.
+test "a crumb of reserve that's left by rounding doesn't keep her going up a hill" {
+  var body = Body.new(Fitness { sustainable: 4004, capacity: 100_000 })
+  for _ in 0..50 { body.run(9000, 12_100) }
+  expect body.reserve == 1 and body.is_spent
+  climbing = body.speed
+  body.run(9000, 12_100)
+  expect body.speed < climbing and body.speed * 12_100 <= 3604 * flat_cost
+}
+
+type Slope = Int where 5000 <= it <= 130_000
+
+test "anyone who goes flat out, on any ground, is soon spent" (cost: Slope, extra: u8) {
+  var body = Body.new(Fitness { sustainable: 4000 + Int(extra), capacity: 100_000 })
+  for _ in 0..60 {
+    if not body.is_spent { body.run(20_000, cost) }
+  }
+
+  expect body.is_spent
+}

@@ -43,9 +43,7 @@ fn Trace.record(edit self, runner: Body, seconds: Int, setup: Setup) {
     @low_at = runner.position
   }
 
-  if @empty_at is none and runner.reserve == 0 and to_go > final_sprint {
-    @empty_at = runner.position
-  }
+  if @empty_at is none and runner.is_empty and to_go > final_sprint { @empty_at = runner.position }
 }
 
 pub data Outcome { finish_order: List<Int>, traces: List<Trace> }

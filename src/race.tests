@@ -123,6 +123,12 @@ test "too fast a pacer empties a slower runner, who drops off and finishes worse
   expect dragged.finish_time() > usual_race(setup).traces[2].finish_time() + 20 * second
 }
 
+test "a runner who's dragged up a long hill is seen to run out, whatever the rounding" {
+  setup = setup_for([point(0, 0), point(2000, 100)], [holding(each(3700..3740)), holding(4600)])
+  dragged = usual_race(setup, together(setup, 2000, pacer: 1)).traces[0]
+  expect dragged.empty_at is some(position) and position < 700 * meter
+}
+
 test "a pack doesn't jam itself in a narrow stretch" {
   seven = List.filled_by(7, id => holding(4300 - 50 * id))
   setup = setup_for(flat(5000), seven, [narrow(0, 2500, each(1, 2, 3))])
@@ -153,7 +159,7 @@ fn Ground.setup(self, entries: Entries) -> Setup {
 fn check_step(before: Race, after: Race, setup: Setup) {
   for rank, id in before.running {
     (was, now) = (before.bodies[id], after.bodies[id])
-    if was.reserve == 0 { expect now.speed < was.speed }
+    if was.is_empty { expect now.speed < was.speed }
     is_in_single_file = setup.narrows.any(stretch => {
       stretch.abreast == 1
         and was.position < stretch.to.millimeters
