@@ -15,6 +15,10 @@ pub data Variation { speed_percent: SpeedSpread = 2, reserve_percent: ReserveSpr
 // `start_order` says who gets the better of it when runners are level.
 pub data Day { fitness: List<Fitness>, start_order: List<Int> }
 
+pub spec fn Day.has_everyone(self, runners: Int) -> Bool {
+  @fitness.size == runners and is_permutation(@start_order, range_list(0, runners))
+}
+
 // Three even draws add up to a bell curve with no freak days, whose standard deviation is `spread`.
 fn vary(usual: Int, spread: Percent, edit rng: random.Rng) -> Int {
   var basis_points = 10_000
@@ -24,6 +28,8 @@ fn vary(usual: Int, spread: Percent, edit rng: random.Rng) -> Int {
 
 // Each race has a stream of its own, so it comes out the same however many others are run.
 pub fn draw(usual: [Fitness], variation: Variation, seed: Int, race_number: Int) -> Day {
+  claim result.has_everyone(usual.size)
+
   var rng = random.stream(seed, race_number), fitness = List<Fitness>()
   for runner in usual {
     sustainable = vary(runner.sustainable, variation.speed_percent, edit rng)

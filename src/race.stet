@@ -1,5 +1,7 @@
 // Steps one race, a second at a time. Runners are numbered by their position in `Setup.usual`.
 
+part proofs/race
+
 import ./body { Body, Cost, Fitness }
 import ./course { Course }
 import ./days { Day }
@@ -11,6 +13,7 @@ import ./units { meter, second }
 // What's the same in every race. `marks` are where readings are taken, in order, and the last one
 // is the finish.
 pub data Setup { course: Course, narrows: List<Narrow>, usual: List<Fitness>, marks: List<Int> }
+  where marks.last() == course.length and marks.all(mark => 0 < mark <= course.length)
 
 pub const low_percent = 20
 
@@ -25,12 +28,27 @@ pub data Reading { time: Int, reserve_per_mille: Int }
 // One runner's race, with a reading for each mark, and where her reserve first got low and ran out.
 pub data Trace { readings: List<Reading> = [], low_at: Int? = none, empty_at: Int? = none }
 
-pub fn Trace.finish_time(self) -> Int { @readings[@readings.size - 1].time }
+spec fn Trace.time(self) -> Int { @readings.last()?.time else 0 }
+
+pub fn Trace.finish_time(self) -> Int {
+  claim result == @time()
+
+  @readings[@readings.size - 1].time
+}
 
 // Notes the step that she has just run, which began `seconds` after the start.
 fn Trace.record(edit self, runner: Body, seconds: Int, setup: Setup) {
+  proved require @readings.size < setup.marks.size
+    and runner.position - runner.speed < setup.course.length
+  claim @is_up_to_date(runner, seconds, setup)
+
   capacity = runner.fitness.capacity
   while setup.marks.get(@readings.size) is some(mark) and mark <= runner.position {
+    invariant @readings.size <= setup.marks.size
+    invariant if @readings.size == setup.marks.size {
+      runner.position >= setup.course.length and @time() == crossing_time(runner, seconds, setup)
+    }
+
     into_step = runner.speed - (runner.position - mark)
     @readings.push(Reading {
       time: seconds * second + into_step * second / runner.speed,
@@ -103,8 +121,21 @@ fn Race.follow_pacer(self, pack: Pack, setup: Setup, edit strides: [Stride?]) {
 
 // Moves the runners from the front back, so that each sees where those ahead of her end up.
 fn Race.move(edit self, setup: Setup, strides: [Stride?]) {
+  proved require @is_sound(setup)
+  claim has_moved(old self, self, setup)
+
   var ahead = List<Int>()
-  for id in @running {
+  proof each_once(self, setup)
+  spec before = self
+  for rank, id in @running {
+    invariant @bodies.size == before.bodies.size and @traces.size == before.traces.size
+    invariant every other in @finished { @traces[other] == before.traces[other] }
+    invariant every done in 0..rank { has_run(before, self, setup, @running[done]) }
+    invariant every next in rank..@running.size {
+      @bodies[@running[next]] == before.bodies[@running[next]]
+        and @traces[@running[next]] == before.traces[@running[next]]
+    }
+
     stride = strides[id] else panic("she's still running")
     edit runner = @bodies[id]
     runner.run(
@@ -118,18 +149,46 @@ fn Race.move(edit self, setup: Setup, strides: [Stride?]) {
 
 // Both sorts are stable, so of two who are level, the one who was ahead stays ahead.
 fn Race.step(edit self, setup: Setup, plan: Plan) {
+  proved require @is_sound(setup)
+  claim @is_sound(setup) and @bodies.size == old @bodies.size
+
+  spec before = self
   var strides = @choose_strides(setup)
   for pack in plan.packs { @follow_pacer(pack, setup, edit strides) }
   @move(setup, strides)
+  spec moved = self
   crossed = @running.filter(id => @bodies[id].position >= setup.course.length)
   @finished.append(crossed.sorted_by(id => @traces[id].finish_time()))
   @running.retain(id => @bodies[id].position < setup.course.length)
   @running.sort_by(id => -@bodies[id].position)
   @seconds += 1
+  prove is_sorted_out(moved, self, setup)
+  proof stays_sound(before, moved, self, setup)
+}
+
+spec fn is_in_time_order(order: [Int], traces: [Trace]) -> Bool {
+  (every id in order { 0 <= id < traces.size }) and every behind in 0..order.size {
+    every at in 0..behind { traces[order[at]].time() <= traces[order[behind]].time() }
+  }
 }
 
 pub fn run(setup: Setup, plan: Plan, day: Day) -> Outcome {
+  proved require day.has_everyone(setup.usual.size)
+
+  // Every runner finishes exactly once, with a reading at each mark, and in order of time.
+  claim is_permutation(result.finish_order, range_list(0, setup.usual.size))
+  claim result.traces.size == setup.usual.size
+    and every trace in result.traces { trace.readings.size == setup.marks.size }
+  claim is_in_time_order(result.finish_order, result.traces)
+
   var race = Race(day)
-  while not race.running.is_empty() { race.step(setup, plan) }
+  proof starts_sound(race, setup)
+  while not race.running.is_empty() {
+    invariant race.is_sound(setup) and race.bodies.size == setup.usual.size
+
+    race.step(setup, plan)
+  }
+
+  proof each_once(race, setup)
   Outcome { finish_order: race.finished, traces: race.traces }
 }
