@@ -64,9 +64,10 @@ fn Trace.record(edit self, runner: Body, seconds: Int, setup: Setup) {
   if @empty_at is none and runner.is_empty and to_go > final_sprint { @empty_at = runner.position }
 }
 
-pub data Outcome { finish_order: List<Int>, traces: List<Trace> }
+// `history` is the race as it stood at each second. It's only for the claims, and is never built.
+pub data Outcome { finish_order: List<Int>, traces: List<Trace>, history: ProofOnly<List<Race>> }
 
-type Race {
+pub type Race {
   bodies: List<Body>,
   traces: List<Trace>,
   running: List<Int>,  // those still on the course, the leader first
@@ -129,12 +130,20 @@ fn Race.move(edit self, setup: Setup, strides: [Stride?]) {
   spec before = self
   for rank, id in @running {
     invariant @bodies.size == before.bodies.size and @traces.size == before.traces.size
-    invariant every other in @finished { @traces[other] == before.traces[other] }
+    invariant every other in @finished {
+      @traces[other] == before.traces[other] and @bodies[other] == before.bodies[other]
+    }
+
     invariant every done in 0..rank { has_run(before, self, setup, @running[done]) }
     invariant every next in rank..@running.size {
       @bodies[@running[next]] == before.bodies[@running[next]]
         and @traces[@running[next]] == before.traces[@running[next]]
     }
+
+    invariant ahead.size == rank and every spot in ahead { spot >= ahead[ahead.size - 1] }
+    invariant every done in 0..rank { @position(@running[done]) >= ahead[ahead.size - 1] }
+    invariant if rank > 0 { ahead[ahead.size - 1] >= before.position(@running[rank - 1]) }
+    invariant every done in 0..rank { keeps_file(before, self, setup, done) }
 
     stride = strides[id] else panic("she's still running")
     edit runner = @bodies[id]
@@ -150,7 +159,8 @@ fn Race.move(edit self, setup: Setup, strides: [Stride?]) {
 // Both sorts are stable, so of two who are level, the one who was ahead stays ahead.
 fn Race.step(edit self, setup: Setup, plan: Plan) {
   proved require @is_sound(setup)
-  claim @is_sound(setup) and @bodies.size == old @bodies.size
+  claim @is_sound(setup) and is_fair_second(old self, self, setup)
+  claim every id, runner in @bodies { runner.fitness == (old @bodies)[id].fitness }
 
   spec before = self
   var strides = @choose_strides(setup)
@@ -164,12 +174,65 @@ fn Race.step(edit self, setup: Setup, plan: Plan) {
   @seconds += 1
   prove is_sorted_out(moved, self, setup)
   proof stays_sound(before, moved, self, setup)
+  proof stays_fair(before, moved, self, setup)
 }
 
 spec fn is_in_time_order(order: [Int], traces: [Trace]) -> Bool {
   (every id in order { 0 <= id < traces.size }) and every behind in 0..order.size {
     every at in 0..behind { traces[order[at]].time() <= traces[order[behind]].time() }
   }
+}
+
+// She has today's fitness, and an empty reserve slows her down until a fifth of it is back.
+spec fn obeys_reserve(was: Body, now: Body) -> Bool {
+  now.fitness == was.fitness
+    and now.position == was.position + now.speed
+    and (if was.is_empty { now.speed < was.speed })
+    and (if was.is_spent and now.reserve * 5 < now.fitness.capacity { now.is_spent })
+}
+
+spec fn is_in_single_file(was: Body, now: Body, setup: Setup) -> Bool {
+  any narrow in setup.narrows {
+    narrow.abreast == 1
+      and was.position < narrow.to.millimeters
+      and now.position > narrow.from.millimeters
+  }
+}
+
+// What every second of a race has to keep to. A runner whose step touches a single-file stretch
+// stays behind everyone who was ahead of her, both on the ground and in the order.
+spec fn is_fair_second(before: Race, after: Race, setup: Setup) -> Bool {
+  after.bodies.size == before.bodies.size
+    and (every id in before.running {
+      0 <= id < before.bodies.size and obeys_reserve(before.bodies[id], after.bodies[id])
+    })
+    and every rank, id in before.running {
+      if is_in_single_file(before.bodies[id], after.bodies[id], setup) {
+        every ahead in 0..rank {
+          after.bodies[id].position <= after.bodies[before.running[ahead]].position
+            and appears_before(after.finished + after.running, before.running[ahead], id)
+        }
+      }
+    }
+}
+
+spec fn Race.position(self, id: Int) -> Int { @bodies.get(id)?.position else 0 }
+
+// Those who haven't reached the line are the ones still running, and they're listed leader first.
+spec fn Race.is_in_order(self, setup: Setup) -> Bool {
+  (every id, runner in @bodies { @running.has(id) == (runner.position < setup.course.length) })
+    and @running.sorted((a, b) => @position(a) > @position(b))
+}
+
+spec fn Race.is_start_of(self, day: Day) -> Bool {
+  @running == day.start_order and every runner in @bodies {
+    runner.position == 0 and runner.reserve == runner.fitness.capacity and not runner.is_spent
+  }
+}
+
+spec fn Race.is_on_day(self, day: Day) -> Bool {
+  @bodies.size == day.fitness.size
+    and every id, runner in @bodies { runner.fitness == day.fitness[id] }
 }
 
 pub fn run(setup: Setup, plan: Plan, day: Day) -> Outcome {
@@ -181,14 +244,30 @@ pub fn run(setup: Setup, plan: Plan, day: Day) -> Outcome {
     and every trace in result.traces { trace.readings.size == setup.marks.size }
   claim is_in_time_order(result.finish_order, result.traces)
 
+  // The history leads from this day's start line to this result, and its every second is fair.
+  claim result.history.first() is some(start) and start.is_start_of(day)
+  claim result.history.last() is some(end)
+    and (end.finished, end.traces) == (result.finish_order, result.traces)
+  claim every now in result.history { now.is_in_order(setup) and now.is_on_day(day) }
+  claim every at in 1..result.history.size {
+    is_fair_second(result.history[at - 1], result.history[at], setup)
+  }
+
   var race = Race(day)
+  spec var history: List<Race> = [race]
   proof starts_sound(race, setup)
+  proof is_in_order_when_sound(race, setup)
   while not race.running.is_empty() {
-    invariant race.is_sound(setup) and race.bodies.size == setup.usual.size
+    invariant race.is_sound(setup) and race.is_on_day(day)
+    invariant history.size > 0 and history[0].is_start_of(day) and history[history.size - 1] == race
+    invariant every now in history { now.is_in_order(setup) and now.is_on_day(day) }
+    invariant every at in 1..history.size { is_fair_second(history[at - 1], history[at], setup) }
 
     race.step(setup, plan)
+    proof is_in_order_when_sound(race, setup)
+    spec history = history + [race]
   }
 
   proof each_once(race, setup)
-  Outcome { finish_order: race.finished, traces: race.traces }
+  Outcome { finish_order: race.finished, traces: race.traces, history: proof_only(history) }
 }

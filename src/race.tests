@@ -1,4 +1,5 @@
-import ./course { Point, Wind }
+import ./course { Compass, Point, Wind }
+import ./days { Variation }
 import ./helpers { narrow, point, wind_from }
 import ./trials { Trial }
 
@@ -140,19 +141,21 @@ type Pace = Int where 500 <= it <= 12_000
 type Rise = Int where -50 <= it <= 50
 type Spot = Int where 0 <= it < 200
 type Lanes = Int where 1 <= it <= 3
+type Gust = Int where 0 <= it <= 20
 
 data Entry { sustainable: Pace, reserve_meters: u8 }
 type Entries = List<Entry> where 1 <= it.size <= 12
-data Ground { rise: Rise, narrows: List<(Spot, Spot, Lanes)> }
+data Ground { rise: Rise, narrows: List<(Spot, Spot, Lanes)>, wind: (Compass, Gust)? }
 
 fn Ground.setup(self, entries: Entries) -> Setup {
   setup_for(
-    [point(0, 0), point(100, @rise), point(200, 0)],
+    [point(0, 0, :n), point(100, @rise, :se), point(200, 0)],
     entries.map(entry => Fitness {
       sustainable: entry.sustainable,
       capacity: 100 + Int(entry.reserve_meters) * meter,
     }),
     @narrows.map(((a, b, lanes)) => narrow(min(a, b), max(a, b) + 1, lanes)),
+    @wind.map(((from, speed)) => wind_from(from, speed)),
   )
 }
 
@@ -160,6 +163,12 @@ fn check_step(before: Race, after: Race, setup: Setup) {
   for rank, id in before.running {
     (was, now) = (before.bodies[id], after.bodies[id])
     if was.is_empty { expect now.speed < was.speed }
+
+    // Even with shelter, the ground that she's on takes this much effort.
+    effort = now.speed * setup.course.section_at(was.position).sheltered_cost / body.flat_cost
+    if was.is_spent { expect effort < was.fitness.sustainable }
+    expect effort <= was.fitness.sustainable + max(was.reserve - now.reserve, 0)
+
     is_in_single_file = setup.narrows.any(stretch => {
       stretch.abreast == 1
         and was.position < stretch.to.millimeters
@@ -174,15 +183,8 @@ fn check_step(before: Race, after: Race, setup: Setup) {
   }
 }
 
-test "in any race everyone finishes in order of time, the empty slow down, and single file holds" (
-  ground: Ground,
-  entries: Entries,
-  pack_until: Spot,
-  first_sets_pace: Bool,
-) {
-  setup = ground.setup(entries)
-  plan = together(setup, pack_until + 1, if first_sets_pace { 0 } else { none })
-  var race = Race(usual_day(setup))
+fn check_race(setup: Setup, plan: Plan, day: Day) {
+  var race = Race(day)
   while not race.running.is_empty() {
     before = copy race
     race.step(setup, plan)
@@ -191,4 +193,53 @@ test "in any race everyone finishes in order of time, the empty slow down, and s
 
   expect race.finished.sorted() == usual_day(setup).start_order
   expect race.finished.map(id => race.traces[id].finish_time()).is_sorted()
+}
+
+test "in any race everyone finishes in order of time, the empty slow down, and single file holds" (
+  ground: Ground,
+  entries: Entries,
+  pack_until: Spot,
+  first_sets_pace: Bool,
+) {
+  setup = ground.setup(entries)
+  plan = together(setup, pack_until + 1, if first_sets_pace { 0 } else { none })
+  check_race(setup, plan, usual_day(setup))
+}
+
+// Deals the runners out to the packs in turn, and leaves a share of them to run alone.
+fn dealt(setup: Setup, packs: [(Spot, u8?)]) -> Plan {
+  var plan = Plan { name: "packs" }
+  for at, (until, pacer) in packs {
+    members = usual_day(setup).start_order.filter(id => id % (packs.size + 1) == at)
+    if members.size < 2 { continue }
+    chosen = pacer.map(nth => members[nth % members.size])
+    plan.packs.push(Pack(members, chosen, (until + 1) * meter, setup.usual, setup.course.length))
+  }
+
+  plan
+}
+
+type Packs = List<(Spot, u8?)> where it.size <= 3
+
+const wild_days = Variation { speed_percent: 10, reserve_percent: 30 }
+
+test "the same goes for good and bad days, and for several packs" (
+  ground: Ground,
+  entries: Entries,
+  packs: Packs,
+  seed: Int,
+) {
+  setup = ground.setup(entries)
+  check_race(setup, dealt(setup, packs), days.draw(setup.usual, wild_days, seed, 1))
+}
+
+test "a course that's all single file finishes in the order that it started" (
+  rise: Rise,
+  entries: Entries,
+  packs: Packs,
+  seed: Int,
+) {
+  setup = Ground { rise, narrows: [(0, 199, 1)], wind: none }.setup(entries)
+  day = days.draw(setup.usual, wild_days, seed, 1)
+  expect run(setup, dealt(setup, packs), day).finish_order == day.start_order
 }

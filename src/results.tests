@@ -1,15 +1,21 @@
 import ./helpers { small_meet }
 import ./packs { Plan }
 
+// All of a race's results that the program works out, which leaves out only the history.
+fn Results.seen(self) -> (List<Int>, List<race.Trace>, List<Standing?>) {
+  (@outcome.finish_order, @outcome.traces, @standings)
+}
+
 test "a plan's results don't depend on the other plans, or on its name" (
   seed: Int,
   race_number: u8,
 ) {
   entered = meet.read(small_meet)
   [own_pace, pack] = entered.plans else panic("there are two plans")
-  usual = run_plans(entered, seed, race_number)
+  usual = run_plans(entered, seed, race_number).map(plan => plan.seen())
   shuffled = Meet { ..entered, plans: [pack, Plan { ..pack, name: "again" }, own_pace] }
-  expect run_plans(shuffled, seed, race_number) == [usual[1], usual[1], usual[0]]
+  expect run_plans(shuffled, seed, race_number).map(plan => plan.seen())
+    == [usual[1], usual[1], usual[0]]
 }
 
 test "a runner whom no plan touches has the same day under each" (seed: Int, race_number: u8) {

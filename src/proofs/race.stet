@@ -7,8 +7,11 @@ spec fn Race.is_sound(self, setup: Setup) -> Bool {
   @traces.size == @bodies.size
     and is_permutation(@finished + @running, range_list(0, @bodies.size))
     and is_in_time_order(@finished, @traces)
+    and @running.sorted((a, b) => @position(a) > @position(b))
     and (every id in @finished {
-      @traces[id].readings.size == setup.marks.size and @traces[id].time() <= @seconds * second
+      @bodies[id].position >= setup.course.length
+        and @traces[id].readings.size == setup.marks.size
+        and @traces[id].time() <= @seconds * second
     })
     and every id in @running {
       0 <= id < @bodies.size
@@ -33,7 +36,18 @@ spec fn Trace.is_up_to_date(self, runner: Body, seconds: Int, setup: Setup) -> B
 spec fn has_run(before: Race, moved: Race, setup: Setup, id: Int) -> Bool {
   0 <= id < moved.bodies.size
     and id < moved.traces.size
+    and id < before.bodies.size
+    and obeys_reserve(before.bodies[id], moved.bodies[id])
     and moved.traces[id].is_up_to_date(moved.bodies[id], before.seconds, setup)
+}
+
+spec fn keeps_file(before: Race, moved: Race, setup: Setup, rank: Int) -> Bool {
+  if before.running.get(rank) is some(id)
+      and before.bodies.get(id) is some(was)
+      and moved.bodies.get(id) is some(now)
+      and is_in_single_file(was, now, setup) {
+    every ahead in 0..rank { now.position <= moved.position(before.running[ahead]) }
+  }
 }
 
 // The first half of a step, in which the runners move but keep their order.
@@ -42,11 +56,13 @@ spec fn has_moved(before: Race, moved: Race, setup: Setup) -> Bool {
       == (before.running, before.finished, before.seconds)
     and moved.bodies.size == before.bodies.size
     and moved.traces.size == before.traces.size
-    and (every id in before.finished { moved.traces.get(id) == before.traces.get(id) })
-    and every id in before.running { has_run(before, moved, setup, id) }
+    and (every id in before.finished {
+      moved.traces.get(id) == before.traces.get(id)
+        and moved.bodies.get(id) == before.bodies.get(id)
+    })
+    and (every id in before.running { has_run(before, moved, setup, id) })
+    and every rank in 0..before.running.size { keeps_file(before, moved, setup, rank) }
 }
-
-spec fn Race.position(self, id: Int) -> Int { @bodies.get(id)?.position else 0 }
 
 spec fn Race.time(self, id: Int) -> Int {
   if 0 <= id < @traces.size { @traces[id].time() } else { 0 }
@@ -56,15 +72,21 @@ spec fn Race.time(self, id: Int) -> Int {
 spec fn is_sorted_out(moved: Race, after: Race, setup: Setup) -> Bool {
   (after.bodies, after.traces, after.seconds) == (moved.bodies, moved.traces, moved.seconds + 1)
     and moved.finished.is_prefix_of(after.finished)
-    and is_permutation(
+    and is_stably_sorted(
       after.finished[moved.finished.size..],
       moved.running.filter(id => moved.position(id) >= setup.course.length),
+      id => moved.time(id),
     )
-    and after.finished[moved.finished.size..].sorted((a, b) => moved.time(a) < moved.time(b))
-    and is_permutation(
+    and is_stably_sorted(
       after.running,
       moved.running.filter(id => moved.position(id) < setup.course.length),
+      id => -moved.position(id),
     )
+}
+
+spec fn is_stably_sorted(sorted: [Int], original: [Int], key: fn(Int) -> Int) -> Bool {
+  sorted.sorted((a, b) => key(a) < key(b))
+    and keeps_ties(sorted, original, (a, b) => key(a) < key(b))
 }
 
 proof fn starts_sound(race: Race, setup: Setup) {
@@ -115,4 +137,135 @@ proof fn stays_sound(before: Race, moved: Race, after: Race, setup: Setup) {
   }
 
   prove is_in_time_order(after.finished, after.traces)
+}
+
+proof fn is_in_order_when_sound(race: Race, setup: Setup) {
+  require race.is_sound(setup)
+  claim race.is_in_order(setup)
+
+  each_once(race, setup)
+}
+
+// A runner who's behind at both ends of a step can't reach the line first during it.
+proof fn crosses_no_sooner(
+  was_ahead: Body,
+  ahead: Body,
+  was: Body,
+  now: Body,
+  seconds: Int,
+  setup: Setup,
+) {
+  require obeys_reserve(was_ahead, ahead), obeys_reserve(was, now)
+  require was.position <= was_ahead.position < setup.course.length <= now.position <= ahead.position
+  claim crossing_time(ahead, seconds, setup) <= crossing_time(now, seconds, setup)
+
+  spec near = setup.course.length - was_ahead.position
+  spec far = setup.course.length - was.position
+  prove near * (now.speed - far) <= far * (ahead.speed - near)
+  prove near * now.speed <= far * ahead.speed
+  smaller_fraction(near * second, ahead.speed, far * second, now.speed)
+}
+
+proof fn smaller_fraction(a: Int, b: Int, c: Int, d: Int) {
+  require a >= 0, c >= 0, b > 0, d > 0, a * d <= c * b
+  claim a / b <= c / d
+
+  prove a / b * b * d <= a * d
+  prove a / b * d <= c
+}
+
+proof fn filter_keeps_order(ids: [Int], keep: fn(Int) -> Bool, ahead: Int, behind: Int) {
+  require 0 <= ahead < behind < ids.size, keep(ids[ahead]), keep(ids[behind])
+  claim appears_before(ids.filter(keep), ids[ahead], ids[behind])
+
+  prove ids == ids[..behind] + ids[behind..]
+  prove ids.filter(keep) == ids[..behind].filter(keep) + ids[behind..].filter(keep)
+  prove ids[..behind][ahead] == ids[ahead] and ids[behind..][0] == ids[behind]
+
+  filter_is(ids[..behind], keep)
+  filter_is(ids[behind..], keep)
+  joined_in_order(ids[..behind].filter(keep), ids[behind..].filter(keep), ids[ahead], ids[behind])
+}
+
+proof fn joined_in_order(front: [Int], back: [Int], a: Int, b: Int) {
+  require (front.has(a) and back.has(b))
+    or appears_before(front, a, b)
+    or appears_before(back, a, b)
+  claim appears_before(front + back, a, b)
+
+  prove every at in 0..front.size { (front + back)[at] == front[at] }
+  prove every at in 0..back.size { (front + back)[front.size + at] == back[at] }
+}
+
+proof fn sort_keeps_order(sorted: [Int], original: [Int], key: fn(Int) -> Int, a: Int, b: Int) {
+  require is_stably_sorted(sorted, original, key), original.all_distinct(id => id)
+  require appears_before(original, a, b), key(a) <= key(b)
+  claim appears_before(sorted, a, b)
+
+  permutation_has_same_items(sorted, original)
+  prove sorted.has(a) and sorted.has(b) and a != b
+  if sorted.find(a) is some(i) and sorted.find(b) is some(j) and j < i {
+    tied_items_kept_order(sorted, original, j, i, (x, y) => key(x) < key(y))
+  }
+}
+
+proof fn stays_behind(before: Race, moved: Race, after: Race, setup: Setup, ahead: Int, rank: Int) {
+  require before.is_sound(setup),
+    has_moved(before, moved, setup),
+    is_sorted_out(moved, after, setup)
+  require 0 <= ahead < rank < before.running.size
+
+  spec a = before.running[ahead]
+  spec b = before.running[rank]
+
+  require moved.position(b) <= moved.position(a)
+
+  claim appears_before(after.finished + after.running, a, b)
+
+  each_once(before, setup)
+  spec crossed = after.finished[moved.finished.size..]
+  spec over = moved.running.filter(id => moved.position(id) >= setup.course.length)
+  spec short = moved.running.filter(id => moved.position(id) < setup.course.length)
+  prove after.finished == before.finished + crossed
+  if moved.position(b) >= setup.course.length {
+    crosses_no_sooner(
+      before.bodies[a],
+      moved.bodies[a],
+      before.bodies[b],
+      moved.bodies[b],
+      before.seconds,
+      setup,
+    )
+    filter_keeps_order(moved.running, id => moved.position(id) >= setup.course.length, ahead, rank)
+    sort_keeps_order(crossed, over, id => moved.time(id), a, b)
+    joined_in_order(before.finished, crossed, a, b)
+  } else if moved.position(a) < setup.course.length {
+    filter_keeps_order(moved.running, id => moved.position(id) < setup.course.length, ahead, rank)
+    sort_keeps_order(after.running, short, id => -moved.position(id), a, b)
+  } else {
+    prove over.has(a) and short.has(b)
+    prove crossed.has(a) and after.running.has(b)
+    prove after.finished.has(a)
+  }
+
+  joined_in_order(after.finished, after.running, a, b)
+}
+
+proof fn stays_fair(before: Race, moved: Race, after: Race, setup: Setup) {
+  require before.is_sound(setup),
+    has_moved(before, moved, setup),
+    is_sorted_out(moved, after, setup)
+  claim is_fair_second(before, after, setup)
+  claim every id, runner in after.bodies { runner.fitness == before.bodies[id].fitness }
+
+  each_once(before, setup)
+  prove every rank in 0..before.running.size {
+    every ahead in 0..rank {
+      if moved.position(before.running[rank]) <= moved.position(before.running[ahead]) {
+        appears_before(after.finished + after.running, before.running[ahead], before.running[rank])
+      }
+    }
+  } by {
+    stays_behind(before, moved, after, setup, ahead, rank)
+  }
 }
