@@ -54,19 +54,57 @@ fn PlanTotals.add(edit self, race: Results, our_team: Int) {
   }
 }
 
+spec fn PlanTotals.covers(self, meet: Meet, seed: Int, plan: Int, races: Int) -> Bool {
+  @standings.size == (if meet.has_enough(meet.our_team) { races } else { 0 })
+    and every nth, standing in @standings {
+      if results.run_plans(meet, seed, nth + 1) returns day {
+        day.get(plan)?.standings.get(meet.our_team) == some(some(standing))
+      }
+    }
+}
+
+spec fn is_tallied(totals: [PlanTotals], meet: Meet, seed: Int, races: Int) -> Bool {
+  totals.size == meet.plans.size
+    and every at, tally in totals { tally.covers(meet, seed, at, races) }
+}
+
 // Enough to keep the cores busy, without holding every race's traces at once.
 const batch_size = 64
 
 // Returns each plan's totals over races 1 to `races`.
 pub fn run(meet: Meet, seed: Int, races: Int) -> List<PlanTotals> {
+  require races >= 0
+  claim result.size == meet.plans.size
+  claim every plan in result {
+    plan.standings.size == if meet.has_enough(meet.our_team) { races } else { 0 }
+  }
+
+  // Each plan's nth standing comes from race n, so plans are compared on the same days.
+  claim every at, plan in result {
+    every nth, standing in plan.standings {
+      results.run_plans(meet, seed, nth + 1)[at].standings[meet.our_team] == standing
+    }
+  }
+
   var totals = List.filled(meet.plans.size, PlanTotals(meet))
   for done in 0..races by batch_size {
+    invariant is_tallied(totals, meet, seed, done)
+
     batch = parallel.filled_by(
       min(batch_size, races - done),
       at => results.run_plans(meet, seed, done + at + 1),
     )
-    for day in batch {
-      for plan, race in day { totals[plan].add(race, meet.our_team) }
+    for nth, day in batch {
+      invariant is_tallied(totals, meet, seed, done + nth)
+
+      for plan, race in day {
+        invariant totals.size == meet.plans.size
+        invariant every at, tally in totals {
+          tally.covers(meet, seed, at, done + nth + Int(at < plan))
+        }
+
+        totals[plan].add(race, meet.our_team)
+      }
     }
   }
 

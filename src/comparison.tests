@@ -14,6 +14,15 @@ test "the totals are those of the races that the race command shows, across batc
   expect cleo.low == Occurrences { count: lows.size, positions: lows.sum() }
 }
 
+const invitational: Str = embed "../examples/invitational.json"
+
+test "a plan's totals in the example don't depend on which plans come before it" {
+  entered = meet.read(invitational)
+  alone = entered.plans.map(plan => run(Meet { ..entered, plans: [plan] }, 5, 2)[0])
+  expect run(entered, 5, 2) == alone
+  expect run(Meet { ..entered, plans: entered.plans.reversed() }, 5, 2) == alone.reversed()
+}
+
 test "an incomplete team has no standings, but its runners have times" {
   totals = run(meet.read(small_meet_with(`"scorers": 2`, `"scorers": 4`)), 1, 3)[0]
   expect totals.standings.is_empty() and totals.runners.all(runner => runner.times[0] > 0)

@@ -91,6 +91,14 @@ test "the seed changes the times only as far as the file's variation allows" wit
   })
 }
 
+test "a plan and its twin tie on every day, however wild the days are" with scenarios {
+  twins = small_meet_with(`{"name": "Own pace"}`, `{"name": "Twin", "packs": [{"until": "1 km"}]}`)
+    .replace(`"wind"`, `"variation": {"speed_percent": 10, "reserve_percent": 30}, "wind"`)
+  with_meet(twins, () => {
+    expect run_command("compare meet.json --races 70").stdout.contains("better in 0%, worse in 0%")
+  })
+}
+
 test "a mistake in the meet exits with 1, and prints no results" with scenarios {
   with_meet(small_meet_with(`"Bea"`, `"Ada"`), () => {
     expect run_command("race meet.json")

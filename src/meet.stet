@@ -52,6 +52,10 @@ pub data Meet {
   unit: Unit,
   splits: List<Length>,  // in order, and short of the finish
   plans: List<Plan> = [],
+} where runners.size == setup.usual.size
+
+pub spec fn Meet.has_enough(self, team: Int) -> Bool {
+  @runners.count(runner => runner.team == team) >= @rules.scorers
 }
 
 pub fn Meet.our_runners(self) -> List<Int> {

@@ -235,6 +235,13 @@ spec fn Race.is_on_day(self, day: Day) -> Bool {
     and every id, runner in @bodies { runner.fitness == day.fitness[id] }
 }
 
+// They lined up fresh in this day's order, and each had this day's fitness all the way.
+pub spec fn Outcome.was_run_on(self, day: Day) -> Bool {
+  @history.first() is some(start)
+    and start.is_start_of(day)
+    and every now in @history { now.is_on_day(day) }
+}
+
 pub fn run(setup: Setup, plan: Plan, day: Day) -> Outcome {
   proved require day.has_everyone(setup.usual.size)
 
@@ -245,10 +252,10 @@ pub fn run(setup: Setup, plan: Plan, day: Day) -> Outcome {
   claim is_in_time_order(result.finish_order, result.traces)
 
   // The history leads from this day's start line to this result, and its every second is fair.
-  claim result.history.first() is some(start) and start.is_start_of(day)
+  claim result.was_run_on(day)
   claim result.history.last() is some(end)
     and (end.finished, end.traces) == (result.finish_order, result.traces)
-  claim every now in result.history { now.is_in_order(setup) and now.is_on_day(day) }
+  claim every now in result.history { now.is_in_order(setup) }
   claim every at in 1..result.history.size {
     is_fair_second(result.history[at - 1], result.history[at], setup)
   }

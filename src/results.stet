@@ -1,8 +1,9 @@
 // One seeded race under every plan, and its results sheet.
 
 import unicode
-import ./days
-import ./meet { Meet }
+import ./days { Day }
+import ./meet { Meet, Runner }
+import ./packs { Plan }
 import ./race { Outcome }
 import ./scoring
 import ./standings { Standing }
@@ -12,17 +13,68 @@ import ./units
 pub data Results { outcome: Outcome, standings: List<Standing?> }
 
 fn teams_in_order(meet: Meet, outcome: Outcome) -> List<Int> {
+  claim result.size == outcome.finish_order.size
+  claim every at, id in outcome.finish_order {
+    0 <= id < meet.runners.size and result[at] == meet.runners[id].team
+  }
+
   outcome.finish_order.map(id => meet.runners[id].team)
+}
+
+fn run_plan(meet: Meet, plan: Plan, day: Day) -> Results {
+  proved require day.has_everyone(meet.runners.size)
+  claim result.standings.size == meet.teams.size
+    and every team, standing in result.standings { (standing is not none) == meet.has_enough(team) }
+
+  outcome = race.run(meet.setup, plan, day)
+  order = teams_in_order(meet, outcome)
+  prove every team in 0..meet.teams.size {
+    order.count(other => other == team) == meet.runners.count(runner => runner.team == team)
+  } by {
+    all_are_counted(meet.runners, outcome.finish_order, order, team)
+  }
+
+  Results { outcome, standings: standings.rank(order, meet.teams.size, meet.rules) }
+}
+
+proof fn all_are_counted(runners: [Runner], finish_order: [Int], order: [Int], team: Int) {
+  require is_permutation(finish_order, range_list(0, runners.size)), order.size == finish_order.size
+  require every at, id in finish_order { runners.get(id)?.team == order[at] }
+  claim order.count(other => other == team) == runners.count(runner => runner.team == team)
+
+  prove order == finish_order.map(id => runners.get(id)?.team else -1)
+  prove runners.map(runner => runner.team)
+    == range_list(0, runners.size).map(id => runners.get(id)?.team else -1)
+
+  permutation_map(finish_order, range_list(0, runners.size), id => runners.get(id)?.team else -1)
+  prove is_permutation(order, runners.map(runner => runner.team))
 }
 
 // Returns each plan's results. The day is drawn once, and all the plans are run on it.
 pub fn run_plans(meet: Meet, seed: Int, race_number: Int) -> List<Results> {
+  claim result.size == meet.plans.size
+
+  // Every plan is raced on one day, which the plans have no part in drawing.
+  spec today = days.draw(meet.setup.usual, meet.variation, seed, race_number)
+  claim every results in result { results.outcome.was_run_on(today) }
+  claim every at, plan in meet.plans {
+    identical(result[at].outcome, race.run(meet.setup, plan, today))
+  }
+
+  // It's scored by the meet's rules, and a team scores if and only if it entered enough runners.
+  claim every results in result {
+    results.standings
+      == standings.rank(teams_in_order(meet, results.outcome), meet.teams.size, meet.rules)
+  }
+
+  claim every results in result {
+    results.standings.size == meet.teams.size and every team, standing in results.standings {
+      (standing is not none) == meet.has_enough(team)
+    }
+  }
+
   day = days.draw(meet.setup.usual, meet.variation, seed, race_number)
-  meet.plans.map(plan => {
-    outcome = race.run(meet.setup, plan, day)
-    ranked = standings.rank(teams_in_order(meet, outcome), meet.teams.size, meet.rules)
-    Results { outcome, standings: ranked }
-  })
+  meet.plans.map(plan => run_plan(meet, plan, day))
 }
 
 // Complete teams come first, in order of place.

@@ -1,5 +1,4 @@
 import ./helpers { small_meet }
-import ./packs { Plan }
 
 // All of a race's results that the program works out, which leaves out only the history.
 fn Results.seen(self) -> (List<Int>, List<race.Trace>, List<Standing?>) {
