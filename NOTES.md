@@ -21,7 +21,8 @@
 ## Other rules that a user would notice
 - Trials are fitted by least squares to `distance = sustainable speed × time + reserve`. If the
   longest is less than 1.5 times the shortest, the reserve is taken to be 200 m.
-- Trials are refused if they leave under 1 m of reserve, or give a speed outside 0.5 to 12 m/s.
+- Trials are refused if they leave under 1 m of reserve, give a speed outside 0.5 to 12 m/s, or
+  include one that was run at over 12 m/s.
 - A slope over 50%, a wind over 20 m/s and a length over 1000 km are refused.
 - Names are compared without regard to case, and a runner can be in only one pack of a plan.
 - A runner's effort is at most 150% of her sustainable speed. Easing off refills the reserve by a

@@ -29,6 +29,7 @@ pub const fastest = 12 * meter
 
 pub table Problem | message: Str {
   no_trials       | "needs at least one time trial"
+  too_fast        | "has a trial at over 12 m/s, faster than anyone runs, so check its distance and time"
   no_reserve      | "has a longer trial at a pace as fast as a shorter one, which leaves no reserve"
   unlikely_speed  | "has trials that give no believable speed, so check their distances and times"
 }
@@ -51,6 +52,10 @@ fn fitted_speed(trials: [Trial], mean_distance: F64, mean_time: F64) -> F64 {
 }
 
 pub fn fit(trials: [Trial]) -> Fitness {
+  claim if succeeds {
+    every trial in trials { trial.distance.millimeters <= 12 * trial.time }
+  }
+
   if trials.is_empty() { fail Problem.no_trials }
   mean_distance = trials.sum(trial => trial.millimeters()) / F64(trials.size)
   mean_time = trials.sum(trial => trial.seconds()) / F64(trials.size)
@@ -63,5 +68,11 @@ pub fn fit(trials: [Trial]) -> Fitness {
   sustainable = speed.round().to_int(slowest, fastest) else fail Problem.unlikely_speed
   reserve = (mean_distance - speed * mean_time).round().to_int() else panic("the speed is in range")
   if reserve < meter { fail Problem.no_reserve }
+
+  // A slip in one trial can hide in a believable fit, as a huge reserve.
+  if trials.any(trial => trial.distance.millimeters * second > fastest * trial.time) {
+    fail Problem.too_fast
+  }
+
   Fitness { sustainable, capacity: reserve }
 }

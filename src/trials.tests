@@ -28,12 +28,26 @@ test "trials that no runner could have run are refused" {
   expect fit_of([each("5 m in 20:00", "5 km in 0:20")]) fails :unlikely_speed
 }
 
+test "an impossible trial is refused, even if the others make up for it" {
+  expect fit_of(["1600 m in 5:52", "3200 m in 2:25", "5 km in 19:50"]) fails :too_fast
+  expect fit_of(["1600 m in 1:00", "5 km in 21:45"]) fails :too_fast
+  expect fit_of(["1200 m in 1:40", "5 km in 21:45"]) succeeds  // That's exactly 12 m/s.
+}
+
 test "a trial is a distance and a time" {
   expect Trial.read(each("5 km", "5 km 20:00", "0 m in 1:00", "5 km in 20")) is none
 }
 
-test "any trials either fit or are refused" (runs: List<(u16, Milliseconds)>) {
-  trials = runs.map(((meters, time)) => {
+// In milliseconds a meter. Times that are drawn freely almost never make a trial that can be run.
+type Pace = Int where 80 <= it <= 2000
+
+test "any trials either fit or are refused" (
+  runs: List<(u16, Milliseconds)>,
+  paced: List<(u16, Pace)>,
+) {
+  written =
+    each(runs, paced.map(((meters, pace)) => (meters, Milliseconds((Int(meters) + 1) * pace))))
+  trials = written.map(((meters, time)) => {
     Trial { distance: Length { millimeters: 1 + Int(meters) * meter, written: "" }, time }
   })
 
