@@ -53,3 +53,10 @@ test "a profile that can't be run is refused" {
   expect complaint([point(0, 0), point(20, 0)], wind_from(:n, 1)).contains("needs a heading")
   expect complaint([point(0, 0), point(20, 0)], wind_from(:n, 0)) == ""
 }
+
+test "a point with no heading carries on the latest one" {
+  turning = [point(0, 0, :n), point(100, 0, :s), point(200, 0), point(300, 0)]
+  course = Course(turning, wind_from(:n, 5))
+  expect course.section_at(250 * meter).cost == course.section_at(150 * meter).cost
+  expect course.section_at(250 * meter).cost < course.section_at(50 * meter).cost
+}

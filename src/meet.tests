@@ -62,6 +62,28 @@ test "a pack is the whole team at its slowest runner's pace, unless the plan say
     == [Pack { members: [5, 4], pacer: 4, strongest: 4, until: 2_000_000 }]
 }
 
+test "every plan and every pack is read, in order" {
+  text = small_meet
+    .replace(
+      `{"name": "Cleo",`,
+      `{"trials": ["5 km in 23:00"]}, {"trials": ["5 km in 23:10"]}, {"trials": ["5 km in 23:20"]}, {"name": "Cleo",`,
+    )
+    .replace(
+      whole_team_pack,
+      `{"runners": ["Ada", "Bea"], "until": "1 km"}, {"runners": ["#3", "#4"], "until": "500 m"}, {"runners": ["#5", "Cleo"], "until": "2 km"}`,
+    )
+    .replace(`{"name": "Own pace"}`, `{"name": "Own pace"}, {"name": "Again"}`)
+  plans = read(text).plans
+  expect plans.map(plan => plan.name) == ["Own pace", "Again", "Pack"]
+  expect plans[2].packs.map(pack => pack.members) == [[3, 4], [5, 6], [7, 8]]
+  expect plans[2].packs.map(pack => pack.until) == [1_000_000, 500_000, 2_000_000]
+}
+
+test "our team is found whatever its case, and the unit is the file's" {
+  meet = read(small_meet_with(`"our_team": "Reds"`, `"our_team": "REDS", "unit": "km"`))
+  expect meet.our_team == 1 and meet.unit is :km
+}
+
 fn splits_with(settings: Str) -> List<Text> {
   read(small_meet_with(`"wind"`, "{settings} \"wind\"")).splits.map(split => split.written)
 }
@@ -101,6 +123,26 @@ test "mistakes in the course and the teams" {
   expect complaint(`["5 km in 20:20"]`, "[]") == "#2 of Blues needs at least one time trial"
   expect complaint(`"name": "Reds",`, `"name": "Reds", "runners": []}, {"name": "Golds",`)
     == "Reds has no runners to plan for"
+}
+
+test "mistakes at the edge of what's allowed" {
+  expect complaint(`"300 m"`, `"-1 m"`) == "a narrow stretch can't run from -1 m to 400 m"
+  expect complaint(`"300 m"`, `"400 m"`) == "a narrow stretch can't run from 400 m to 400 m"
+  expect complaint(`"at": "0 m"`, `"at": "-1 m"`).starts_with("the profile needs a first point")
+  expect complaint(`"abreast": 1`, `"abreast": 0`).ends_with("must be at least 1")
+  expect complaint(`"displacers": 1`, `"displacers": -1`).ends_with("must be at least 0")
+  expect complaint(`"Bea"`, `" "`).ends_with("must be a name on one line")
+  expect variation_with(
+    each(`{"speed_percent": 10.01}`, `{"reserve_percent": 30.01}`)
+  ) fails Mistake { .. }
+}
+
+test "a rule that's misspelled or given twice is refused" {
+  expect complaint(`"scorers": 2`, `"scorers": 2, "scorers": 3`).ends_with("appears twice")
+  expect complaint(`"scorers": 2`, `"scorers": 2, "place": "overall"`)
+    .ends_with("Did you mean places?")
+  expect complaint(`"scorers": 2`, `"scorers": 2, "places": "all"`)
+    .ends_with("must be team or overall")
 }
 
 test "mistakes in the plans" {

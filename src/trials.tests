@@ -20,6 +20,13 @@ test "one trial, or several of much the same distance, get a typical reserve" {
   expect fit_of(["3 mi in 19:00", "5 km in 19:50"]).capacity == 200 * meter
 }
 
+test "the reserve is measured from a trial half as long again, and has to be a meter" {
+  expect fit_of(["2150 m in 8:20", "3225 m in 12:48.75"]) == four_and_150
+  expect fit_of(["2150 m in 8:20", "3224 m in 12:48.5"]).capacity == typical_reserve
+  expect fit_of(["1601 m in 6:40", "3201 m in 13:20"]).capacity == meter
+  expect fit_of(["1600.9 m in 6:40", "3200.9 m in 13:20"]) fails :no_reserve
+}
+
 test "trials that no runner could have run are refused" {
   expect fit_of([]) fails :no_trials
   expect fit_of(["1600 m in 7:00", "3200 m in 13:00"]) fails :no_reserve
