@@ -14,6 +14,16 @@ test "the totals are those of the races that the race command shows, across batc
   expect cleo.low == Occurrences { count: lows.size, positions: lows.sum() }
 }
 
+test "the totals say how often a runner ran out, and where" {
+  entered = meet.read(small_meet_with(`"until": "1 km"`, `"until": "2 km", "pacer": "Ada"`))
+  empties = List
+    .filled_by(5, at => results.run_plans(entered, 7, at + 1)[1])
+    .filter_map(race => race.outcome.traces[5].empty_at)
+  expect not empties.is_empty()
+  expect run(entered, 7, 5)[1].runners[2].empty
+    == Occurrences { count: empties.size, positions: empties.sum() }
+}
+
 const invitational: Str = embed "../examples/invitational.json"
 
 test "a plan's totals in the example don't depend on which plans come before it" {

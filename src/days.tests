@@ -27,6 +27,22 @@ test "days center on the usual, with the spread that was asked for" {
   expect 19_500 <= (reserves.sum(change => change * change) / reserves.size).isqrt() <= 20_500
 }
 
+test "a wider variation spreads the days further" {
+  runners = draw(
+    List.filled(10_000, usual),
+    Variation { speed_percent: 8, reserve_percent: 25 },
+    1,
+    1,
+  ).fitness
+  expect 312 <= (runners.sum(day => (day.sustainable - 4000).pow(2)) / 10_000).isqrt() <= 328
+  expect 48_750 <= (runners.sum(day => (day.capacity - 200_000).pow(2)) / 10_000).isqrt() <= 51_250
+}
+
+test "everyone gets her share of the best starts" {
+  firsts = List.filled_by(1000, number => draw(field, Variation {}, 1, number).start_order[0])
+  for id in 0..10 { expect 70 <= firsts.count(first => first == id) <= 130 }
+}
+
 test "the slowest and fastest runners that trials allow can have the widest days" {
   extreme = Fitness { sustainable: each(trials.slowest, trials.fastest), capacity: 1000 }
   widest = Variation { speed_percent: 10, reserve_percent: 30 }

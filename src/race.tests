@@ -130,6 +130,54 @@ test "a runner who's dragged up a long hill is seen to run out, whatever the rou
   expect dragged.empty_at is some(position) and position < 700 * meter
 }
 
+test "each of a plan's packs stays together" {
+  setup = setup_for(flat(5000), [holding(4400), holding(4200), holding(3800), holding(3600)])
+  pairs =
+    [[0, 1], [2, 3]].map(pair => Pack(pair, none, 2500 * meter, setup.usual, setup.course.length))
+  halfway = usual_race(setup, Plan { name: "pairs", packs: pairs }).traces
+    .map(trace => trace.readings[0].time)
+  expect (halfway[0] - halfway[1]).abs() < second and (halfway[2] - halfway[3]).abs() < second
+  expect halfway[2] > halfway[1] + 60 * second
+}
+
+test "a member stops following once she has run out, or her pacer has reached the end" {
+  setup = setup_for(flat(5000), [holding(4000), holding(3900)])
+  pack = together(setup, 100, pacer: 0).packs[0]
+  var race = Race(usual_day(setup))
+  reason = each("none", "ran out", "pacer is through")
+  if reason == "ran out" { race.traces[1].empty_at = 0 }
+  while reason == "pacer is through" and race.bodies[0].position < pack.until {
+    race.bodies[0].run(4000, body.flat_cost)
+  }
+
+  alone = race.choose_strides(setup)
+  var strides = copy alone
+  race.follow_pacer(pack, setup, edit strides)
+  expect (strides == alone) == (reason != "none")
+}
+
+test "of two who finish in the same millisecond, the one who was ahead wins" {
+  setup = setup_for(flat(1000), [holding(4000), holding(4000)])
+  start_order: List<Int> = each([0, 1], [1, 0])
+  outcome = run(setup, own_pace, Day { fitness: setup.usual, start_order })
+  expect outcome.traces[0] == outcome.traces[1] and outcome.finish_order == start_order
+}
+
+// She spends her whole reserve in her first step, which is of 5 m.
+fn emptied_with(meters_to_go: Int) -> Trace {
+  fitness = Fitness { sustainable: 4000, capacity: meter }
+  var runner = Body(fitness), trace = Trace {}
+  runner.run(5000, body.flat_cost)
+  trace.record(runner, 0, setup_for(flat(5 + meters_to_go), [fitness]))
+  trace
+}
+
+test "running out isn't reported in the last 50 m, nor getting low on the line" {
+  expect (emptied_with(51).low_at, emptied_with(51).empty_at) == (5000, 5000)
+  expect (emptied_with(50).low_at, emptied_with(50).empty_at) == (5000, none)
+  expect (emptied_with(0).low_at, emptied_with(0).empty_at) == (none, none)
+}
+
 test "a pack doesn't jam itself in a narrow stretch" {
   seven = List.filled_by(7, id => holding(4300 - 50 * id))
   setup = setup_for(flat(5000), seven, [narrow(0, 2500, each(1, 2, 3))])

@@ -18,6 +18,14 @@ test "the verdict names the lower score, unless chance could explain it" {
   expect verdict(entered, [scoring([30, 60])]).starts_with("Add a second plan")
 }
 
+test "of three plans, each is set against the first, and the verdict is on the best two" {
+  entered =
+    meet.read(small_meet_with(`{"name": "Own pace"}`, `{"name": "Own pace"}, {"name": "Other"}`))
+  totals = [scoring([30, 60]), scoring([20, 50]), scoring([23, 53])]
+  expect score_table(entered, totals, 2).count("better in 100%, worse in 0%") == 2
+  expect verdict(entered, totals) == "Other scores best, 3.00 points lower than Pack on average.\n"
+}
+
 test "an incomplete team is told why it has no score" {
   text = compare(meet.read(small_meet_with(`"scorers": 2`, `"scorers": 4`)), 1, 3)
   expect text.contains("Reds has 3 runners and needs 4 to score") and not text.contains("Wins")

@@ -17,6 +17,17 @@ test "a plan's results don't depend on the other plans, or on its name" (
     == [usual[1], usual[1], usual[0]]
 }
 
+test "the sheet shows the race and the seed that were asked for" {
+  entered = meet.read(small_meet)
+  (seed, race_number) = (each(1, 9), each(1, 2, 70))
+  times = run_plans(entered, seed, race_number).flat_map(plan => {
+    plan.outcome.finish_order.map(id => units.clock_tenths(plan.outcome.traces[id].finish_time()))
+  })
+
+  last_columns = sheet(entered, seed, race_number).lines().filter_map(line => line.cut_last(' ').1)
+  expect last_columns.filter(word => word.has(':')).join(" ") == times.join(" ")
+}
+
 test "a runner whom no plan touches has the same day under each" (seed: Int, race_number: u8) {
   // The lone runner is made so fast that she's clear of the field from the first second.
   entered = meet.read(helpers.small_meet_with("5 km in 17:30", "5 km in 8:00"))
