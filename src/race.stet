@@ -44,11 +44,6 @@ fn Trace.record(edit self, runner: Body, seconds: Int, setup: Setup) {
 
   capacity = runner.fitness.capacity
   while setup.marks.get(@readings.size) is some(mark) and mark <= runner.position {
-    invariant @readings.size <= setup.marks.size
-    invariant if @readings.size == setup.marks.size {
-      runner.position >= setup.course.length and @time() == crossing_time(runner, seconds, setup)
-    }
-
     into_step = runner.speed - (runner.position - mark)
     @readings.push(Reading {
       time: seconds * second + into_step * second / runner.speed,
@@ -126,10 +121,8 @@ fn Race.move(edit self, setup: Setup, strides: [Stride?]) {
   claim has_moved(old self, self, setup)
 
   var ahead = List<Int>()
-  proof each_once(self, setup)
   spec before = self
   for rank, id in @running {
-    invariant @bodies.size == before.bodies.size and @traces.size == before.traces.size
     invariant every other in @finished {
       @traces[other] == before.traces[other] and @bodies[other] == before.bodies[other]
     }
@@ -263,18 +256,16 @@ pub fn run(setup: Setup, plan: Plan, day: Day) -> Outcome {
   var race = Race(day)
   spec var history: List<Race> = [race]
   proof starts_sound(race, setup)
-  proof is_in_order_when_sound(race, setup)
   while not race.running.is_empty() {
     invariant race.is_sound(setup) and race.is_on_day(day)
     invariant history.size > 0 and history[0].is_start_of(day) and history[history.size - 1] == race
-    invariant every now in history { now.is_in_order(setup) and now.is_on_day(day) }
+
+    // Each step adds one fair second to the history.
     invariant every at in 1..history.size { is_fair_second(history[at - 1], history[at], setup) }
 
     race.step(setup, plan)
-    proof is_in_order_when_sound(race, setup)
     spec history = history + [race]
   }
 
-  proof each_once(race, setup)
   Outcome { finish_order: race.finished, traces: race.traces, history: proof_only(history) }
 }

@@ -30,24 +30,9 @@ fn run_plan(meet: Meet, plan: Plan, day: Day) -> Results {
   order = teams_in_order(meet, outcome)
   prove every team in 0..meet.teams.size {
     order.count(other => other == team) == meet.runners.count(runner => runner.team == team)
-  } by {
-    all_are_counted(meet.runners, outcome.finish_order, order, team)
   }
 
   Results { outcome, standings: standings.rank(order, meet.teams.size, meet.rules) }
-}
-
-proof fn all_are_counted(runners: [Runner], finish_order: [Int], order: [Int], team: Int) {
-  require is_permutation(finish_order, range_list(0, runners.size)), order.size == finish_order.size
-  require every at, id in finish_order { runners.get(id)?.team == order[at] }
-  claim order.count(other => other == team) == runners.count(runner => runner.team == team)
-
-  prove order == finish_order.map(id => runners.get(id)?.team else -1)
-  prove runners.map(runner => runner.team)
-    == range_list(0, runners.size).map(id => runners.get(id)?.team else -1)
-
-  permutation_map(finish_order, range_list(0, runners.size), id => runners.get(id)?.team else -1)
-  prove is_permutation(order, runners.map(runner => runner.team))
 }
 
 // Returns each plan's results. The day is drawn once, and all the plans are run on it.

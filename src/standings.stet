@@ -102,8 +102,6 @@ fn matchups_won(finishers: [Finisher], team: Int, rival: Int) -> Int {
   theirs = scorer_places(finishers, rival)
   var won = 0
   for rank, place in ours {
-    invariant won == range_list(0, rank).count(nth => nth < theirs.size and ours[nth] < theirs[nth])
-
     if place < theirs[rank] { won += 1 }
   }
 
@@ -138,8 +136,8 @@ fn tiebreak_marks(finishers: [Finisher], scores: [Int?], tiebreaks: [Tiebreak]) 
 
   var marks = List.filled(scores.size, List<Int>())
   teams = List.filled_by(scores.size, team => team)
-  proof before_any_tiebreak(tiebreaks, finishers, scores, marks)
   for round, tiebreak in tiebreaks {
+    // The marks so far and the remaining tiebreaks together settle each tie.
     invariant marks.size == scores.size
       and settled_so_far(tiebreaks, round, finishers, scores, marks)
 

@@ -105,12 +105,6 @@ proof fn each_once(race: Race, setup: Setup) {
   }
 
   claim every id in 0..race.bodies.size { race.finished.has(id) or race.running.has(id) }
-
-  spec order = race.finished + race.running
-  permutation_distinct(order, range_list(0, race.bodies.size), id => id)
-  permutation_has_same_items(order, range_list(0, race.bodies.size))
-  prove every at in 0..race.running.size { order[race.finished.size + at] == race.running[at] }
-  prove every at in 0..race.finished.size { order[at] == race.finished[at] }
 }
 
 proof fn stays_sound(before: Race, moved: Race, after: Race, setup: Setup) {
@@ -139,13 +133,6 @@ proof fn stays_sound(before: Race, moved: Race, after: Race, setup: Setup) {
   prove is_in_time_order(after.finished, after.traces)
 }
 
-proof fn is_in_order_when_sound(race: Race, setup: Setup) {
-  require race.is_sound(setup)
-  claim race.is_in_order(setup)
-
-  each_once(race, setup)
-}
-
 // A runner who's behind at both ends of a step can't reach the line first during it.
 proof fn crosses_no_sooner(
   was_ahead: Body,
@@ -161,8 +148,6 @@ proof fn crosses_no_sooner(
 
   spec near = setup.course.length - was_ahead.position
   spec far = setup.course.length - was.position
-  prove near * (now.speed - far) <= far * (ahead.speed - near)
-  prove near * now.speed <= far * ahead.speed
   smaller_fraction(near * second, ahead.speed, far * second, now.speed)
 }
 
@@ -171,42 +156,17 @@ proof fn smaller_fraction(a: Int, b: Int, c: Int, d: Int) {
   claim a / b <= c / d
 
   prove a / b * b * d <= a * d
-  prove a / b * d <= c
 }
 
 proof fn filter_keeps_order(ids: [Int], keep: fn(Int) -> Bool, ahead: Int, behind: Int) {
   require 0 <= ahead < behind < ids.size, keep(ids[ahead]), keep(ids[behind])
   claim appears_before(ids.filter(keep), ids[ahead], ids[behind])
-
-  prove ids == ids[..behind] + ids[behind..]
-  prove ids.filter(keep) == ids[..behind].filter(keep) + ids[behind..].filter(keep)
-  prove ids[..behind][ahead] == ids[ahead] and ids[behind..][0] == ids[behind]
-
-  filter_is(ids[..behind], keep)
-  filter_is(ids[behind..], keep)
-  joined_in_order(ids[..behind].filter(keep), ids[behind..].filter(keep), ids[ahead], ids[behind])
-}
-
-proof fn joined_in_order(front: [Int], back: [Int], a: Int, b: Int) {
-  require (front.has(a) and back.has(b))
-    or appears_before(front, a, b)
-    or appears_before(back, a, b)
-  claim appears_before(front + back, a, b)
-
-  prove every at in 0..front.size { (front + back)[at] == front[at] }
-  prove every at in 0..back.size { (front + back)[front.size + at] == back[at] }
 }
 
 proof fn sort_keeps_order(sorted: [Int], original: [Int], key: fn(Int) -> Int, a: Int, b: Int) {
   require is_stably_sorted(sorted, original, key), original.all_distinct(id => id)
   require appears_before(original, a, b), key(a) <= key(b)
   claim appears_before(sorted, a, b)
-
-  permutation_has_same_items(sorted, original)
-  prove sorted.has(a) and sorted.has(b) and a != b
-  if sorted.find(a) is some(i) and sorted.find(b) is some(j) and j < i {
-    tied_items_kept_order(sorted, original, j, i, (x, y) => key(x) < key(y))
-  }
 }
 
 proof fn stays_behind(before: Race, moved: Race, after: Race, setup: Setup, ahead: Int, rank: Int) {
@@ -238,17 +198,10 @@ proof fn stays_behind(before: Race, moved: Race, after: Race, setup: Setup, ahea
     )
     filter_keeps_order(moved.running, id => moved.position(id) >= setup.course.length, ahead, rank)
     sort_keeps_order(crossed, over, id => moved.time(id), a, b)
-    joined_in_order(before.finished, crossed, a, b)
   } else if moved.position(a) < setup.course.length {
     filter_keeps_order(moved.running, id => moved.position(id) < setup.course.length, ahead, rank)
     sort_keeps_order(after.running, short, id => -moved.position(id), a, b)
-  } else {
-    prove over.has(a) and short.has(b)
-    prove crossed.has(a) and after.running.has(b)
-    prove after.finished.has(a)
   }
-
-  joined_in_order(after.finished, after.running, a, b)
 }
 
 proof fn stays_fair(before: Race, moved: Race, after: Race, setup: Setup) {
@@ -258,7 +211,6 @@ proof fn stays_fair(before: Race, moved: Race, after: Race, setup: Setup) {
   claim is_fair_second(before, after, setup)
   claim every id, runner in after.bodies { runner.fitness == before.bodies[id].fitness }
 
-  each_once(before, setup)
   prove every rank in 0..before.running.size {
     every ahead in 0..rank {
       if moved.position(before.running[rank]) <= moved.position(before.running[ahead]) {

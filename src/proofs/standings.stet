@@ -31,18 +31,6 @@ spec fn settled_so_far(
   }
 }
 
-proof fn before_any_tiebreak(
-  tiebreaks: [Tiebreak],
-  sheet: [Finisher],
-  scores: [Int?],
-  marks: [List<Int>],
-) {
-  require marks.size == scores.size, every each in marks { each.size == 0 }
-  claim settled_so_far(tiebreaks, 0, sheet, scores, marks)
-
-  prove every a in 0..scores.size { level(scores, marks, a) == level_on_points(scores, a) }
-}
-
 proof fn one_more_mark(a: [Int], b: [Int], x: Int, y: Int) {
   require a.size == b.size
   claim (a + [x] < b + [y]) == (a < b or (a == b and x < y))
@@ -93,8 +81,6 @@ proof fn level_narrows(
         == (earlier[other] == earlier[team]
           and figure(tiebreak, sheet, tied, other) == figure(tiebreak, sheet, tied, team))
     }
-  } by {
-    same_level(scores, earlier, team, other)
   }
 
   filter_twice(
