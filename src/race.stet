@@ -196,6 +196,7 @@ spec fn is_in_single_file(was: Body, now: Body, setup: Setup) -> Bool {
 // stays behind everyone who was ahead of her, both on the ground and in the order.
 spec fn is_fair_second(before: Race, after: Race, setup: Setup) -> Bool {
   after.bodies.size == before.bodies.size
+    and before.finished.is_prefix_of(after.finished)
     and (every id in before.running {
       0 <= id < before.bodies.size and obeys_reserve(before.bodies[id], after.bodies[id])
     })
@@ -247,6 +248,7 @@ pub fn run(setup: Setup, plan: Plan, day: Day) -> Outcome {
   // The history leads from this day's start line to this result, and its every second is fair.
   claim result.was_run_on(day)
   claim result.history.last() is some(end)
+    and end.running.is_empty()
     and (end.finished, end.traces) == (result.finish_order, result.traces)
   claim every now in result.history { now.is_in_order(setup) }
   claim every at in 1..result.history.size {
