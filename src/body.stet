@@ -4,9 +4,7 @@
 // Effort is the speed that the same work would give her alone, on the flat and in still air. The
 // reserve is a length: how far she can get ahead of her sustainable speed before she has to slow.
 
-// The work that a stretch of ground takes, where `flat_cost` is flat ground in still air.
-pub type Cost = Int where it >= 1
-pub const flat_cost = 10_000
+import ./ground { Cost, flat_cost }
 
 pub type Sustainable = Int where 100 <= it <= 20_000
 pub type Capacity = Int where it >= 1

@@ -1,8 +1,8 @@
-// The ground: what each part of the course costs to run, over hills and through the wind.
+// The course: what each part of it costs to run, over hills and through the wind.
 
 import json { Json }
 import math { tau }
-import ./body { Cost, flat_cost }
+import ./ground { Cost, Ground, Section, flat_cost }
 import ./mistake { Mistake }
 import ./units { Length, WindSpeed, meter }
 
@@ -13,13 +13,10 @@ pub Compass is Json { casing = :upper }
 pub data Point { at: Length, elevation: Length, heading: Compass? = none }
 pub data Wind { speed: WindSpeed, from: Compass }
 
-// The ground between two points of the profile. Work is measured in millimeters of flat ground.
-pub data Section { from: Int, to: Int, cost: Cost, sheltered_cost: Cost, work_after: Int }
-
 pub type Course {
   pub readonly profile: List<Point>,
   pub readonly length: Int,
-  sections: List<Section>,
+  pub readonly ground: Ground,
 }
 
 // The air's cost is worked out once for everyone, at this speed in m/s.
@@ -91,13 +88,13 @@ pub fn Course.new(profile: [Point], wind: Wind?) -> Course {
     sections[at - 1].work_after = sections[at].work_left(sections[at].from)
   }
 
-  Course { profile, length: profile[profile.size - 1].at.millimeters, sections }
+  Course { profile, length: profile[profile.size - 1].at.millimeters, ground: Ground { sections } }
 }
 
 pub fn Course.section_at(self, position: Int) -> Section {
   require 0 <= position < @length
 
-  @sections[@sections.partition_point(section => section.to <= position)]
+  @ground.section_at(position)
 }
 
 pub fn Course.elevation_at(self, position: Int) -> Int {
@@ -108,9 +105,4 @@ pub fn Course.elevation_at(self, position: Int) -> Int {
   rise = end.elevation.millimeters - start.elevation.millimeters
   run = end.at.millimeters - start.at.millimeters
   start.elevation.millimeters + rise * (position - start.at.millimeters) / run
-}
-
-// The work from this position to the finish, without shelter.
-pub fn Section.work_left(self, position: Int) -> Int {
-  @work_after + ((@to - position) * @cost).ceil_div(flat_cost)
 }

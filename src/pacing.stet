@@ -1,7 +1,8 @@
 // How fast a runner wants to go. Her body and the traffic then decide how fast she does.
 
-import ./body { Body, Cost, flat_cost }
+import ./body { Body }
 import ./course { Course }
+import ./ground { Cost, flat_cost }
 
 // She starts out as if it were a usual day, and by halfway has felt what sort of day it is.
 fn believed_sustainable(runner: Body, usual: Int, course_length: Int) -> Int {

@@ -2,9 +2,10 @@
 
 part proofs/race
 
-import ./body { Body, Cost, Fitness }
+import ./body { Body, Fitness }
 import ./course { Course }
 import ./days { Day }
+import ./ground { Cost }
 import ./pacing
 import ./packs { Pack, Plan }
 import ./traffic { Narrow }

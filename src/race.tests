@@ -1,5 +1,6 @@
 import ./course { Compass, Point, Wind }
 import ./days { Variation }
+import ./ground { flat_cost }
 import ./helpers { narrow, point, wind_from }
 import ./trials { Trial }
 
@@ -147,7 +148,7 @@ test "a member stops following once she has run out, or her pacer has reached th
   reason = each("none", "ran out", "pacer is through")
   if reason == "ran out" { race.traces[1].empty_at = 0 }
   while reason == "pacer is through" and race.bodies[0].position < pack.until {
-    race.bodies[0].run(4000, body.flat_cost)
+    race.bodies[0].run(4000, flat_cost)
   }
 
   alone = race.choose_strides(setup)
@@ -167,7 +168,7 @@ test "of two who finish in the same millisecond, the one who was ahead wins" {
 fn emptied_with(meters_to_go: Int) -> Trace {
   fitness = Fitness { sustainable: 4000, capacity: meter }
   var runner = Body(fitness), trace = Trace {}
-  runner.run(5000, body.flat_cost)
+  runner.run(5000, flat_cost)
   trace.record(runner, 0, setup_for(flat(5 + meters_to_go), [fitness]))
   trace
 }
@@ -213,7 +214,7 @@ fn check_step(before: Race, after: Race, setup: Setup) {
     if was.is_empty { expect now.speed < was.speed }
 
     // Even with shelter, the ground that she's on takes this much effort.
-    effort = now.speed * setup.course.section_at(was.position).sheltered_cost / body.flat_cost
+    effort = now.speed * setup.course.section_at(was.position).sheltered_cost / flat_cost
     if was.is_spent { expect effort < was.fitness.sustainable }
     expect effort <= was.fitness.sustainable + max(was.reserve - now.reserve, 0)
 
