@@ -65,6 +65,17 @@ test "a hill and a wind each cost time, even there and back" {
   expect trace.readings[0].reserve_per_mille < 400
 }
 
+// Each bank is 2 m at 50%, which costs 7.15 times the flat, and then 100 m down at 1%. That's 5092
+// m of work in all. She has 200 m in reserve, so at 4 m/s the rest takes her 1223 s at the least.
+test "a bank that's shorter than her step still has to be climbed, wherever her feet land" {
+  shift = each(0..4)
+  banks = List
+    .filled_by(10, nth => 400 * (nth + 1) + shift)
+    .flat_map(foot => [point(foot, 0), point(foot + 2, 1), point(foot + 102, 0)])
+  setup = setup_for([point(0, 0)] + banks + [point(5000, 0)], [holding(4000)])
+  expect 1222 * second < usual_race(setup).traces[0].finish_time() < 1225 * second
+}
+
 test "on a bad day she starts too fast, and on a good day too slowly" {
   setup = setup_for(flat(5000), [holding(4000)])
   bad = run(setup, own_pace, Day { fitness: [holding(3880)], start_order: [0] }).traces[0]
