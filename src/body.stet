@@ -44,6 +44,18 @@ pub fn Body.top_speed(self, cost: Cost) -> Int {
   if @is_empty { min(jog, @speed * spent_percent / 100) } else { jog }
 }
 
+// Whether a second that took this much work has left her the right reserve. All effort above the
+// sustainable comes out of it, at most a quarter of any slack goes back, and there's always some
+// slack while she's spent.
+pub spec fn has_paid(was: Body, now: Body, work: Int) -> Bool {
+  over = work - was.fitness.sustainable * flat_cost
+  if over > 0 {
+    return not was.is_spent and was.reserve - now.reserve == over.ceil_div(flat_cost)
+  }
+
+  0 <= (now.reserve - was.reserve) * 4 * flat_cost <= -over and if was.is_spent { over < 0 }
+}
+
 spec fn excess(body: Body, cost: Int) -> Int {
   body.speed * cost - body.fitness.sustainable * flat_cost
 }

@@ -19,3 +19,15 @@ pub data Ground { sections: List<Section> }
 pub fn Ground.section_at(self, position: Int) -> Section {
   @sections[min(@sections.partition_point(section => section.to <= position), @sections.size - 1)]
 }
+
+// What the millimeter after this position costs.
+spec fn Ground.cost_at(self, position: Int, is_sheltered: Bool) -> Int {
+  section =
+    @sections[@sections.find_where(section => position < section.to) else @sections.size - 1]
+  if is_sheltered { section.sheltered_cost } else { section.cost }
+}
+
+// The cost of every millimeter between two positions, added up.
+pub spec fn Ground.work(self, from: Int, to: Int, is_sheltered: Bool) -> Int {
+  range_list(from, to).sum(position => @cost_at(position, is_sheltered))
+}

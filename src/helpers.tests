@@ -4,6 +4,8 @@ import ./units { Length, WindSpeed }
 
 pub fn meters(count: Int) -> Length { Length { millimeters: count * 1000, written: "{count} m" } }
 
+pub fn millimeters(count: Int) -> Length { Length { millimeters: count, written: "{count} mm" } }
+
 pub fn point(at: Int, elevation: Int, heading: Compass? = none) -> Point {
   Point { at: meters(at), elevation: meters(elevation), heading }
 }

@@ -185,6 +185,12 @@ spec fn obeys_reserve(was: Body, now: Body) -> Bool {
     and (if was.is_spent and now.reserve * 5 < now.fitness.capacity { now.is_spent })
 }
 
+// She pays for all the ground that her step covers, either in shelter or out of it.
+spec fn pays_for_ground(was: Body, now: Body, setup: Setup) -> Bool {
+  body.has_paid(was, now, setup.course.ground.work(was.position, now.position, false))
+    or body.has_paid(was, now, setup.course.ground.work(was.position, now.position, true))
+}
+
 spec fn is_in_single_file(was: Body, now: Body, setup: Setup) -> Bool {
   any narrow in setup.narrows {
     narrow.abreast == 1
@@ -199,7 +205,9 @@ spec fn is_fair_second(before: Race, after: Race, setup: Setup) -> Bool {
   after.bodies.size == before.bodies.size
     and before.finished.is_prefix_of(after.finished)
     and (every id in before.running {
-      0 <= id < before.bodies.size and obeys_reserve(before.bodies[id], after.bodies[id])
+      0 <= id < before.bodies.size
+        and obeys_reserve(before.bodies[id], after.bodies[id])
+        and pays_for_ground(before.bodies[id], after.bodies[id], setup)
     })
     and every rank, id in before.running {
       if is_in_single_file(before.bodies[id], after.bodies[id], setup) {

@@ -1,7 +1,7 @@
 import ./course { Compass, Point, Wind }
 import ./days { Variation }
 import ./ground { flat_cost }
-import ./helpers { narrow, point, wind_from }
+import ./helpers { millimeters, narrow, point, wind_from }
 import ./trials { Trial }
 
 fn setup_for(
@@ -207,13 +207,14 @@ data Entry { sustainable: Pace, reserve_meters: u8 }
 type Entries = List<Entry> where 1 <= it.size <= 12
 data Ground { rise: Rise, narrows: List<(Spot, Spot, Lanes)>, wind: (Compass, Gust)? }
 
+fn Entry.fitness(self) -> Fitness {
+  Fitness { sustainable: @sustainable, capacity: 100 + Int(@reserve_meters) * meter }
+}
+
 fn Ground.setup(self, entries: Entries) -> Setup {
   setup_for(
     [point(0, 0, :n), point(100, @rise, :se), point(200, 0)],
-    entries.map(entry => Fitness {
-      sustainable: entry.sustainable,
-      capacity: 100 + Int(entry.reserve_meters) * meter,
-    }),
+    entries.map(entry => entry.fitness()),
     @narrows.map(((a, b, lanes)) => narrow(min(a, b), max(a, b) + 1, lanes)),
     @wind.map(((from, speed)) => wind_from(from, speed)),
   )
@@ -224,8 +225,18 @@ fn check_step(before: Race, after: Race, setup: Setup) {
     (was, now) = (before.bodies[id], after.bodies[id])
     if was.is_empty { expect now.speed < was.speed }
 
-    // Even with shelter, the ground that she's on takes this much effort.
-    effort = now.speed * setup.course.section_at(was.position).sheltered_cost / flat_cost
+    // Even with shelter, the ground that she has covered takes this much effort.
+    work = setup.course.ground.sections.sum(section => {
+      end = if section.to == setup.course.length {
+        now.position
+      } else {
+        min(section.to, now.position)
+      }
+
+      max(end - max(section.from, was.position), 0) * section.sheltered_cost
+    })
+
+    effort = work / flat_cost
     if was.is_spent { expect effort < was.fitness.sustainable }
     expect effort <= was.fitness.sustainable + max(was.reserve - now.reserve, 0)
 
@@ -302,4 +313,28 @@ test "a course that's all single file finishes in the order that it started" (
   setup = Ground { rise, narrows: [(0, 199, 1)], wind: none }.setup(entries)
   day = days.draw(setup.usual, wild_days, seed, 1)
   expect run(setup, dealt(setup, packs), day).finish_order == day.start_order
+}
+
+type Run = Int where 1 <= it <= 12_000
+
+// A profile whose sections are about as long as a step, or much shorter.
+fn rough(sections: [(Run, Rise)]) -> List<Point> {
+  var profile: List<Point> = [point(0, 0)], at = 0, elevation = 0
+  for (run, grade) in sections {
+    at += run
+    elevation += run * grade / 100
+    profile.push(Point { at: millimeters(at), elevation: millimeters(elevation) })
+  }
+
+  profile
+}
+
+test "the same rules hold on rough ground" (
+  first: (Run, Rise),
+  rest: List<(Run, Rise)>,
+  entries: Entries,
+  first_sets_pace: Bool,
+) {
+  setup = setup_for(rough([first] + rest + [(12_000, 0)]), entries.map(entry => entry.fitness()))
+  check_race(setup, together(setup, 12, if first_sets_pace { 0 } else { none }), usual_day(setup))
 }

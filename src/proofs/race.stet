@@ -38,6 +38,7 @@ spec fn has_run(before: Race, moved: Race, setup: Setup, id: Int) -> Bool {
     and id < moved.traces.size
     and id < before.bodies.size
     and obeys_reserve(before.bodies[id], moved.bodies[id])
+    and pays_for_ground(before.bodies[id], moved.bodies[id], setup)
     and moved.traces[id].is_up_to_date(moved.bodies[id], before.seconds, setup)
 }
 
