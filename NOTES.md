@@ -27,7 +27,7 @@
 - Names are compared without regard to case, and a runner can be in only one pack of a plan.
 - A runner's effort is at most 150% of her sustainable speed. Easing off refills the reserve by a
   quarter of the slack. Once it's empty she's held to 90% until a fifth of it is back. It counts as
-  empty when what's left can't pay for another millimeter of that second's ground.
+  empty when what's left can't pay for another millimeter of the ground ahead.
 - A grade g multiplies the cost of running by `1 + 3.3g + 18g²`. The air's cost is worked out for a
   runner at 4.5 m/s, and is the same for everyone.
 - Shelter is 0.5 to 3 m behind a runner of any team. There's none in the last 200 m.

@@ -4,7 +4,7 @@
 // Effort is the speed that the same work would give her alone, on the flat and in still air. The
 // reserve is a length: how far she can get ahead of her sustainable speed before she has to slow.
 
-import ./ground { Cost, flat_cost }
+import ./ground { Ground, Step, flat_cost }
 
 pub type Sustainable = Int where 100 <= it <= 20_000
 pub type Capacity = Int where it >= 1
@@ -29,19 +29,22 @@ pub type Body {
 
 pub fn Body.new(fitness: Fitness) -> Body { Body { fitness, reserve: fitness.capacity } }
 
-pub fn speed_at(effort: Int, cost: Cost) -> Int { effort * flat_cost / cost }
-
-// The most that she can do in the next second.
-pub fn Body.top_speed(self, cost: Cost) -> Int {
+pub fn Body.top_effort(self) -> Int {
   sustainable = @fitness.sustainable
-  if not @is_spent {
-    return speed_at(min(sustainable * sprint_percent / 100, sustainable + @reserve), cost)
-  }
+  if @is_spent { return sustainable * spent_percent / 100 }
+  min(sustainable * sprint_percent / 100, sustainable + @reserve)
+}
 
-  jog = speed_at(sustainable * spent_percent / 100, cost)
-
+// The step that she'd take in the next second, with no more than this speed and this effort.
+fn Body.step(self, speed: Int, effort: Int, ground: Ground, is_sheltered: Bool) -> Step {
   // If she empties at the top of a hill, even a jog down it could be faster than her climb.
-  if @is_empty { min(jog, @speed * spent_percent / 100) } else { jog }
+  longest = if @is_empty { min(speed, @speed * spent_percent / 100) } else { speed }
+  ground.step(@position, longest, min(effort, @top_effort()) * flat_cost, is_sheltered)
+}
+
+// How fast she'd go in the next second, at as much of this effort as she can give.
+pub fn Body.speed_at(self, effort: Int, ground: Ground, is_sheltered: Bool) -> Int {
+  @step(Int.max_value(), effort, ground, is_sheltered).length
 }
 
 // Whether a second that took this much work has left her the right reserve. All effort above the
@@ -56,43 +59,43 @@ pub spec fn has_paid(was: Body, now: Body, work: Int) -> Bool {
   0 <= (now.reserve - was.reserve) * 4 * flat_cost <= -over and if was.is_spent { over < 0 }
 }
 
-spec fn excess(body: Body, cost: Int) -> Int {
-  body.speed * cost - body.fitness.sustainable * flat_cost
-}
-
 // Runs for one second, as near to the wanted speed as she can.
-pub fn Body.run(edit self, wanted: Int, cost: Cost) {
+pub fn Body.run(edit self, wanted: Int, ground: Ground, is_sheltered: Bool = false) {
   require wanted >= 0
-  claim @speed == min(wanted, (old self).top_speed(cost))
+  claim @speed <= wanted
   claim @position == old @position + @speed and @fitness == old @fitness
+  claim has_paid(old self, self, ground.work(old @position, @position, is_sheltered))
 
-  // An empty reserve slows her down, and holds her below her sustainable effort until a fifth of it
-  // is back.
+  // An empty reserve slows her down, and she's spent until a fifth of it is back.
   claim if old @is_empty { @speed < old @speed }
-  claim if old @is_spent { @speed * cost < @fitness.sustainable * flat_cost }
   claim if old @is_spent and @reserve * 5 < @fitness.capacity { @is_spent }
 
-  // All effort above the sustainable comes out of the reserve, and no other effort does.
-  claim if excess(self, cost) > 0 {
-    old @reserve - @reserve == excess(self, cost).ceil_div(flat_cost)
-  }
-
-  claim if excess(self, cost) <= 0 { @reserve >= old @reserve }
+  // She only falls short of what's asked at her greatest effort, or when she has just emptied.
+  claim ground.work(old @position, @position, is_sheltered) <= (old self).top_effort() * flat_cost
+  claim @speed == wanted
+    or ground.work(old @position, @position + 1, is_sheltered) > (old self).top_effort() * flat_cost
+    or (old @is_empty and @speed == old @speed * spent_percent / 100)
 
   // Short of a sprint, only a spent runner fails to give what's asked. But she's never called empty
   // while she could pay for another millimeter.
-  claim if 0 < @speed < wanted and wanted * cost <= @fitness.sustainable * 3 / 2 * flat_cost {
+  claim if 0 < @speed < wanted
+      and ground.work(old @position, @position + 1, is_sheltered)
+        <= @fitness.sustainable * 3 / 2 * flat_cost {
     old @is_spent or @is_spent
   }
 
-  claim if @is_empty { @reserve * flat_cost < cost }
+  claim if @is_empty {
+    @reserve * flat_cost < ground.cost_at(@position, is_sheltered)
+  }
 
-  @speed = min(wanted, @top_speed(cost))
+  step = @step(wanted, @top_effort(), ground, is_sheltered)
+  @speed = step.length
   @position += @speed
-  spare = @fitness.sustainable - (@speed * cost).ceil_div(flat_cost)
+  spare = @fitness.sustainable - step.work.ceil_div(flat_cost)
 
   // Speeds are whole millimeters, so on a climb she may be left a crumb that she can't spend.
-  has_given_all = @speed > 0 and (@speed + 1) * cost > (@fitness.sustainable + @reserve) * flat_cost
+  has_given_all =
+    @speed > 0 and step.work + step.next_cost > (@fitness.sustainable + @reserve) * flat_cost
 
   // Easing off puts back only a quarter of what the same surge takes out.
   @reserve = if spare < 0 { @reserve + spare } else { min(@reserve + spare / 4, @fitness.capacity) }

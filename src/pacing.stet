@@ -2,7 +2,7 @@
 
 import ./body { Body }
 import ./course { Course }
-import ./ground { Cost, flat_cost }
+import ./ground { flat_cost }
 
 // She starts out as if it were a usual day, and by halfway has felt what sort of day it is.
 fn believed_sustainable(runner: Body, usual: Int, course_length: Int) -> Int {
@@ -18,15 +18,17 @@ fn lean_into(effort: Int, cost: Int, average_cost: Int) -> Int {
 }
 
 // Her own pace spends what's left of her reserve evenly, so that it runs out on the finish line.
-// `cost` allows for any shelter that she has now, but she doesn't count on having it later.
-pub fn own_speed(runner: Body, usual_sustainable: Int, course: Course, cost: Cost) -> Int {
+// She makes use of any shelter that she has now, but doesn't count on having it later.
+pub fn own_speed(runner: Body, usual_sustainable: Int, course: Course, is_sheltered: Bool) -> Int {
   section = course.section_at(runner.position)
   work = section.work_left(runner.position)
-  if work <= runner.reserve { return runner.top_speed(cost) }
+  if work <= runner.reserve {
+    return runner.speed_at(runner.top_effort(), course.ground, is_sheltered)
+  }
 
   sustainable = believed_sustainable(runner, usual_sustainable, course.length)
   even_effort = sustainable * work / (work - runner.reserve)
   average_cost = work * flat_cost / (course.length - runner.position)
   effort = lean_into(even_effort, section.cost, average_cost)
-  min(body.speed_at(effort, cost), runner.top_speed(cost))
+  runner.speed_at(effort, course.ground, is_sheltered)
 }

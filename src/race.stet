@@ -5,7 +5,6 @@ part proofs/race
 import ./body { Body, Fitness }
 import ./course { Course }
 import ./days { Day }
-import ./ground { Cost }
 import ./pacing
 import ./packs { Pack, Plan }
 import ./traffic { Narrow }
@@ -79,23 +78,17 @@ fn Race.new(day: Day) -> Race {
   }
 }
 
-type Stride { cost: Cost, wanted: Int }
+type Stride { is_sheltered: Bool, wanted: Int }
 
 // Everyone decides before anyone moves. A runner who has finished has no stride.
 fn Race.choose_strides(self, setup: Setup) -> List<Stride?> {
   var strides = List<Stride?>.filled(@bodies.size, none)
-  is_sheltered = traffic.sheltered(@running.map(id => @bodies[id].position))
+  is_tucked_in = traffic.sheltered(@running.map(id => @bodies[id].position))
   for rank, id in @running {
-    section = setup.course.section_at(@bodies[id].position)
     has_fanned_out = setup.course.length - @bodies[id].position <= home_straight
-    cost = if is_sheltered[rank] and not has_fanned_out {
-      section.sheltered_cost
-    } else {
-      section.cost
-    }
-
-    wanted = pacing.own_speed(@bodies[id], setup.usual[id].sustainable, setup.course, cost)
-    strides[id] = Stride { cost, wanted }
+    is_sheltered = is_tucked_in[rank] and not has_fanned_out
+    wanted = pacing.own_speed(@bodies[id], setup.usual[id].sustainable, setup.course, is_sheltered)
+    strides[id] = Stride { is_sheltered, wanted }
   }
 
   strides
@@ -143,7 +136,8 @@ fn Race.move(edit self, setup: Setup, strides: [Stride?]) {
     edit runner = @bodies[id]
     runner.run(
       traffic.allowed_speed(setup.narrows, ahead, runner.position, stride.wanted),
-      stride.cost,
+      setup.course.ground,
+      stride.is_sheltered,
     )
     @traces[id].record(runner, @seconds, setup)
     ahead.insert(ahead.partition_point(other => other >= runner.position), runner.position)

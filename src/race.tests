@@ -159,7 +159,7 @@ test "a member stops following once she has run out, or her pacer has reached th
   reason = each("none", "ran out", "pacer is through")
   if reason == "ran out" { race.traces[1].empty_at = 0 }
   while reason == "pacer is through" and race.bodies[0].position < pack.until {
-    race.bodies[0].run(4000, flat_cost)
+    race.bodies[0].run(4000, setup.course.ground)
   }
 
   alone = race.choose_strides(setup)
@@ -179,8 +179,9 @@ test "of two who finish in the same millisecond, the one who was ahead wins" {
 fn emptied_with(meters_to_go: Int) -> Trace {
   fitness = Fitness { sustainable: 4000, capacity: meter }
   var runner = Body(fitness), trace = Trace {}
-  runner.run(5000, flat_cost)
-  trace.record(runner, 0, setup_for(flat(5 + meters_to_go), [fitness]))
+  setup = setup_for(flat(5 + meters_to_go), [fitness])
+  runner.run(5000, setup.course.ground)
+  trace.record(runner, 0, setup)
   trace
 }
 

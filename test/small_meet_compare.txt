@@ -18,7 +18,7 @@ low at 20%, and runs out if it's empty more than 50 m from the finish.
 
 Target splits: Own pace
 Runner       1 mi  Finish  Overall  Reserve low at  Runs out at
-Ada     6:07  12%    7:28      2.4  0.86 mi         never
+Ada     6:07  13%    7:28      2.4  0.86 mi         never
 Bea     6:25  13%    7:50      4.5  0.86 mi         never
 Cleo    6:56  12%    8:27      6.9  0.85 mi         never
 

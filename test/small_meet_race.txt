@@ -6,13 +6,13 @@ Place  Team    Score  Places
     -  Greens      -  incomplete
 
 Finish  Points  Runner  Team      Time
-     1       -  #1      Greens  6:37.3
-     2       1  Ada     Reds    7:25.3
-     3       2  #1      Blues   7:26.7
-     4       3  #2      Blues   8:00.6
-     5       4  Bea     Reds    8:05.3
-     6     (5)  #3      Blues   8:05.8
-     7     (6)  Cleo    Reds    8:28.2
+     1       -  #1      Greens  6:37.1
+     2       1  Ada     Reds    7:25.2
+     3       2  #1      Blues   7:26.6
+     4       3  #2      Blues   8:00.4
+     5       4  Bea     Reds    8:05.2
+     6     (5)  #3      Blues   8:05.6
+     7     (6)  Cleo    Reds    8:28.0
 
 Race 1 of seed 1: Pack
 
@@ -22,10 +22,10 @@ Place  Team    Score  Places
     -  Greens      -  incomplete
 
 Finish  Points  Runner  Team      Time
-     1       -  #1      Greens  6:37.3
-     2       1  Ada     Reds    7:23.6
+     1       -  #1      Greens  6:37.1
+     2       1  Ada     Reds    7:23.5
      3       2  #1      Blues   7:31.7
-     4       3  #2      Blues   7:56.2
-     5       4  Bea     Reds    8:00.6
-     6     (5)  #3      Blues   8:13.2
+     4       3  #2      Blues   7:56.0
+     5       4  Bea     Reds    8:00.5
+     6     (5)  #3      Blues   8:13.1
      7     (6)  Cleo    Reds    8:15.8
