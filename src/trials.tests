@@ -41,6 +41,17 @@ test "an impossible trial is refused, even if the others make up for it" {
   expect fit_of(["1200 m in 1:40", "5 km in 21:45"]) succeeds  // That's exactly 12 m/s.
 }
 
+test "a slip that would make her a world record holder is refused" {
+  expect fit_of([each("5 km in 9:55", "5 mi in 19:55")]) fails Problem(_)
+  expect fit_of(["5 km in 19:50", "5 km in 9:50"]) fails Problem(_)
+  expect fit_of(["1600 m in 2:32", "5 km in 19:05"]) fails Problem(_)
+  expect fit_of(["1600 m in 5:52", "3200 m in 5:25", "5 km in 19:50"]) fails Problem(_)
+}
+
+test "two sprints don't give a speed that nobody could sustain" {
+  expect fit_of(["200 m in 0:26", "400 m in 0:54"]) fails :unlikely_speed
+}
+
 test "a trial is a distance and a time" {
   expect Trial.read(each("5 km", "5 km 20:00", "0 m in 1:00", "5 km in 20")) is none
 }
