@@ -51,9 +51,23 @@ fn fitted_speed(trials: [Trial], mean_distance: F64, mean_time: F64) -> F64 {
     / trials.sum(trial => (trial.millimeters() - mean_distance) * (trial.seconds() - mean_time))
 }
 
+spec fn Trial.is_as_good_as(self, meters: Int, seconds: Int) -> Bool {
+  @distance.millimeters >= meters * meter and @time <= seconds * second
+}
+
 pub fn fit(trials: [Trial]) -> Fitness {
   claim if succeeds {
     every trial in trials { trial.distance.millimeters <= 12 * trial.time }
+  }
+
+  // Nobody is taken to have run 1500 m in 3:10, 3 km in 7:00 or 5 km in 12:00, or to be able to
+  // sustain the last of those. Each is well beyond the world record.
+  claim if succeeds {
+    result.sustainable * 720 < 5000 * meter and every trial in trials {
+      not trial.is_as_good_as(1500, 190)
+        and not trial.is_as_good_as(3000, 420)
+        and not trial.is_as_good_as(5000, 720)
+    }
   }
 
   if trials.is_empty() { fail Problem.no_trials }

@@ -72,3 +72,41 @@ test "any trials either fit or are refused" (
   fitness = fit(trials) catch Problem(_) { return }
   expect trials.any(trial => trial.distance.millimeters > fitness.capacity)
 }
+
+// The men's world records on the track, to the second below.
+table Record | trial: Str {
+  m800       | "800 m in 1:40"
+  m1500      | "1500 m in 3:26"
+  mile       | "1 mi in 3:43"
+  m3000      | "3 km in 7:17"
+  m5000      | "5 km in 12:35"
+  m10000     | "10 km in 26:11"
+}
+
+test "a world record is accepted, alone or with the 5 km one" {
+  record = each(Record.all)
+  expect fit_of([record.trial]) succeeds
+  expect fit_of([record.trial, Record.m5000.trial]) succeeds
+}
+
+type Share = Int where 1 <= it <= 80
+
+test "a trial that takes a fifth or more off a record is refused, whatever else she has run" (
+  record: Record,
+  percent: Share,
+  has_run: (Bool, Bool, Bool),
+) {
+  best = Trial.read(record.trial) else panic("that isn't a trial")
+  var trials: List<Trial> = [Trial { ..best, time: best.time * percent / 100 }]
+  for (has, text) in [
+    (has_run.0, "1600 m in 5:52"),
+    (has_run.1, "3200 m in 12:25"),
+    (has_run.2, "5 km in 19:50"),
+  ] {
+    if has {
+      trials.push(Trial.read(text) else panic("that isn't a trial"))
+    }
+  }
+
+  expect fit(trials) fails Problem(_)
+}
