@@ -21,8 +21,9 @@
 ## Other rules that a user would notice
 - Trials are fitted by least squares to `distance = sustainable speed × time + reserve`. If the
   longest is less than 1.5 times the shortest, the reserve is taken to be 200 m.
-- Trials are refused if they leave under 1 m of reserve, give a speed outside 0.5 to 12 m/s, or
-  include one that was run at over 12 m/s.
+- Trials are refused if they leave under 1 m of reserve, give a sustainable speed outside 0.5 to
+  6.5 m/s, or include one that's beyond the world record: over 12 m/s, or further than 6.5 m/s for its
+  time and 250 m more, such as 5 km in 12:10. That goes for invented runners too.
 - A slope over 50%, a wind over 20 m/s and a length over 1000 km are refused.
 - Names are compared without regard to case, and a runner can be in only one pack of a plan.
 - A runner's effort is at most 150% of her sustainable speed. Easing off refills the reserve by a

@@ -38,9 +38,9 @@ table Edge           | piece: Str                       | replacement: Str {
   pack_to_the_line   | `"until": "1 km"`                | `"until": "2 km", "pacer": "Ada"`
   pack_for_a_step    | `"Own pace"}`                    | `"Brief", "packs": [{"until": "0.001 m"}]}`
   walker             | "5 km in 22:00"                  | "800 m in 20:00"
-  flier              | "5 km in 17:30"                  | "12 km in 16:40"
+  flier              | "5 km in 17:30"                  | "6.7 km in 16:40"
   tiny_reserve       | "5 km in 20:30"                  | `1601 m in 6:40", "3201 m in 13:20`
-  huge_reserve       | "5 km in 19:50"                  | `600 km in 833:20", "1000 km in 9000:00`
+  huge_reserve       | "5 km in 19:50"                  | `600 km in 1538:00", "1000 km in 9000:00`
   wild_days          | `"wind"`                         | `"variation": {"speed_percent": 10, "reserve_percent": 30}, "wind"`
   empty_team         | `"teams": [`                     | `"teams": [{"name": "Golds", "runners": []},`
   endless_displacers | `"displacers": 1`                | `"displacers": 9223372036854775807`

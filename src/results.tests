@@ -30,7 +30,7 @@ test "the sheet shows the race and the seed that were asked for" {
 
 test "a runner whom no plan touches has the same day under each" (seed: Int, race_number: u8) {
   // The lone runner is made so fast that she's clear of the field from the first second.
-  entered = meet.read(helpers.small_meet_with("5 km in 17:30", "5 km in 8:00"))
+  entered = meet.read(helpers.small_meet_with("5 km in 17:30", "5 km in 12:20"))
   [apart, packed] = run_plans(entered, seed, race_number) else panic("there are two plans")
   expect apart.outcome.traces[6] == packed.outcome.traces[6]
   expect apart.outcome.traces[3] != packed.outcome.traces[3]

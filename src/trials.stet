@@ -25,11 +25,15 @@ pub const typical_reserve = 200 * meter
 
 // The believable sustainable speeds. They leave room within a Fitness for a good or a bad day.
 pub const slowest = meter / 2
-pub const fastest = 12 * meter
+pub const fastest = 6500
+
+// With the fastest sustainable speed, this much reserve would beat every world record.
+const record_reserve = 250 * meter
+const fastest_sprint = 12 * meter
 
 pub table Problem | message: Str {
   no_trials       | "needs at least one time trial"
-  too_fast        | "has a trial at over 12 m/s, faster than anyone runs, so check its distance and time"
+  too_fast        | "has a trial that's faster than the world record, so check its distance and time"
   no_reserve      | "has a longer trial at a pace as fast as a shorter one, which leaves no reserve"
   unlikely_speed  | "has trials that give no believable speed, so check their distances and times"
 }
@@ -44,6 +48,12 @@ pub fn can_measure_reserve(trials: [Trial]) -> Bool {
 
 fn Trial.millimeters(self) -> F64 { F64(@distance.millimeters) }
 fn Trial.seconds(self) -> F64 { F64(@time) / F64(second) }
+
+fn Trial.is_too_fast(self) -> Bool {
+  distance = @distance.millimeters
+  distance * second > fastest_sprint * @time
+    or (distance - record_reserve) * second > fastest * @time
+}
 
 // The slope of the least-squares line. It fits time to distance, as the noise is in the times.
 fn fitted_speed(trials: [Trial], mean_distance: F64, mean_time: F64) -> F64 {
@@ -84,9 +94,7 @@ pub fn fit(trials: [Trial]) -> Fitness {
   if reserve < meter { fail Problem.no_reserve }
 
   // A slip in one trial can hide in a believable fit, as a huge reserve.
-  if trials.any(trial => trial.distance.millimeters * second > fastest * trial.time) {
-    fail Problem.too_fast
-  }
+  if trials.any(trial => trial.is_too_fast()) { fail Problem.too_fast }
 
   Fitness { sustainable, capacity: reserve }
 }

@@ -38,7 +38,10 @@ test "trials that no runner could have run are refused" {
 test "an impossible trial is refused, even if the others make up for it" {
   expect fit_of(["1600 m in 5:52", "3200 m in 2:25", "5 km in 19:50"]) fails :too_fast
   expect fit_of(["1600 m in 1:00", "5 km in 21:45"]) fails :too_fast
-  expect fit_of(["1200 m in 1:40", "5 km in 21:45"]) succeeds  // That's exactly 12 m/s.
+  expect fit_of(["240 m in 0:20", "5 km in 21:45"]) succeeds  // That's exactly 12 m/s.
+  expect fit_of(["241 m in 0:20", "5 km in 21:45"]) fails :too_fast
+  expect fit_of(["900 m in 1:40", "5 km in 21:45"]) succeeds  // That's 6.5 m/s, and 250 m more.
+  expect fit_of([each("901 m in 1:40", "1200 m in 1:40"), "5 km in 21:45"]) fails :too_fast
 }
 
 test "a slip that would make her a world record holder is refused" {
