@@ -255,12 +255,25 @@ fn check_step(before: Race, after: Race, setup: Setup) {
   }
 }
 
+// Where N fit abreast, no more than N runners are within a stride of each other.
+fn check_room(race: Race, setup: Setup) {
+  for stretch in setup.narrows {
+    inside = race.running
+      .map(id => race.bodies[id].position)
+      .filter(position => stretch.from.millimeters < position < stretch.to.millimeters)
+    for at in stretch.abreast..inside.size {
+      expect inside[at - stretch.abreast] - inside[at] >= 1500
+    }
+  }
+}
+
 fn check_race(setup: Setup, plan: Plan, day: Day) {
   var race = Race(day)
   while not race.running.is_empty() {
     before = copy race
     race.step(setup, plan)
     check_step(before, race, setup)
+    check_room(race, setup)
   }
 
   expect race.finished.sorted() == usual_day(setup).start_order
