@@ -7,6 +7,14 @@
   the default. The meet file can ask for overall places instead.
 - Is "slow down" about speed or effort? Both are enforced, so that an empty reserve slows a runner
   even at the top of a hill.
+- Should a pack leave a pacer who has emptied her reserve? It stays, and jogs with her. It could
+  break up instead, or take a new pacer.
+- Should trials that are odd but possible be refused, or warned of? These are all raced as written:
+  3200 m in 10:25 beside 1600 m in 5:52 and 5 km in 19:50; a lone 400 m in 1:10, which gives 5 km in
+  28:00; and that distance in 1:05 beside 100 m in 0:14, which gives 5 km in 14:07. `compare` shows
+  the fitted paces of our team only, so such a slip in a rival's trials is easy to miss.
+- Should the verdict need a least number of races? It uses two standard errors however few there
+  are, so with `--races 2` it often names a winner by chance, and sometimes the wrong one.
 
 ## Rules that must always hold
 1. A team's score is exactly the sum of its scorers' places, under the rules that I supplied.
@@ -17,6 +25,7 @@
 5. Every plan faces the same good and bad days, and the same file and seed give the same answer.
 6. Nobody passes in a single-file stretch.
 7. A mistake in my meet file is pointed out, and never raced as if I had meant it.
+8. A runner pays for all the ground that she covers, however short the hill.
 
 ## Other rules that a user would notice
 - Trials are fitted by least squares to `distance = sustainable speed × time + reserve`. If the
@@ -36,8 +45,8 @@
   on hard ground and eases off on easy ground, by up to a tenth of her effort.
 - Where N fit abreast, she stays 1.5 m behind the Nth runner ahead of her, so a crowd queues to get in.
 - A pack goes at its pacer's own pace, with its strongest runner a stride ahead. Members change pace
-  by up to a tenth to keep their places, but don't wait where the pack can't fit abreast. One who
-  empties her reserve leaves the pack for good.
+  by up to a tenth to keep their places, but don't wait where the pack can't fit abreast. Any but the
+  pacer who empties her reserve leaves the pack for good.
 - Everyone finishes, so a team is incomplete only if it enters too few. If ours is, it still gets splits.
 - There are no dead heats. Of two who finish in the same millisecond, the one who was ahead wins, and
   the order off the start line is part of the seeded day.
