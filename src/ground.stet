@@ -55,6 +55,8 @@ pub fn Ground.step(self, from: Int, longest: Int, budget: Int, is_sheltered: Boo
   loop {
     invariant 0 <= length <= longest and length <= work <= budget
     invariant work == @work(from, from + length, is_sheltered)
+
+    // `at` is the section that she has got to.
     invariant 0 <= at < @sections.size and @has_passed(at, from + length)
     invariant at == @sections.size - 1 or from + length <= @sections[at].to
     decreases @sections.size - at
@@ -65,7 +67,6 @@ pub fn Ground.step(self, from: Int, longest: Int, budget: Int, is_sheltered: Boo
     rest = section.to - (from + length)
     if more < rest or at == @sections.size - 1 {
       proof even_going(self, at, from, from + length, more, is_sheltered)
-      proof cost_in_section(self, at, from + length + more, is_sheltered)
       return Step { length: length + more, work: work + more * cost, next_cost: cost }
     }
 

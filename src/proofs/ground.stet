@@ -7,12 +7,6 @@ spec fn Ground.has_passed(self, count: Int, position: Int) -> Bool {
   count <= @sections.size and every earlier in 0..count { @sections[earlier].to <= position }
 }
 
-proof fn cost_in_section(ground: Ground, at: Int, position: Int, is_sheltered: Bool) {
-  require 0 <= at < ground.sections.size, ground.has_passed(at, position)
-  require at == ground.sections.size - 1 or position < ground.sections[at].to
-  claim ground.cost_at(position, is_sheltered) == ground.sections[at].cost_in(is_sheltered)
-}
-
 // Going `more` further within one section adds that section's cost for each millimeter.
 proof fn even_going(
   ground: Ground,
@@ -31,6 +25,5 @@ proof fn even_going(
 
   if more > 0 {
     even_going(ground, at, from, position, more - 1, is_sheltered)
-    cost_in_section(ground, at, position + more - 1, is_sheltered)
   }
 }
