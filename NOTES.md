@@ -1,14 +1,6 @@
 # Notes
 
 ## Open questions
-- SPEC.md speaks of "the supplied scoring and tiebreak rules", and supplies none. They're taken to
-  be rules that the coach supplies, so the meet file has to state them.
-- Do the runners of an incomplete team use up places? The usual rule is that they don't, and that's
-  the default. The meet file can ask for overall places instead.
-- Is "slow down" about speed or effort? Both are enforced, so that an empty reserve slows a runner
-  even at the top of a hill.
-- Should a pack leave a pacer who has emptied her reserve? It stays, and jogs with her. It could
-  break up instead, or take a new pacer.
 - Should trials that are odd but possible be refused, or warned of? These are all raced as written:
   3200 m in 10:25 beside 1600 m in 5:52 and 5 km in 19:50; a lone 400 m in 1:10, which gives 5 km in
   28:00; and that distance in 1:05 beside 100 m in 0:14, which gives 5 km in 14:07. `compare` shows
@@ -28,6 +20,9 @@
 8. A runner pays for all the ground that she covers, however short the hill.
 
 ## Other rules that a user would notice
+- The meet file supplies the scoring and tiebreak rules, and has to state them.
+- An incomplete team's runners take no places, unless the file asks for overall places.
+- An empty reserve lowers both speed and effort, so it slows a runner even at the top of a hill.
 - Trials are fitted by least squares to `distance = sustainable speed × time + reserve`. If the
   longest is less than 1.5 times the shortest, the reserve is taken to be 200 m.
 - Trials are refused if they leave under 1 m of reserve, give a sustainable speed outside 0.5 to
@@ -47,6 +42,7 @@
 - A pack goes at its pacer's own pace, with its strongest runner a stride ahead. Members change pace
   by up to a tenth to keep their places, but don't wait where the pack can't fit abreast. Any but the
   pacer who empties her reserve leaves the pack for good.
+- A pack stays with a pacer who has run out, and jogs with her.
 - Everyone finishes, so a team is incomplete only if it enters too few. If ours is, it still gets splits.
 - There are no dead heats. Of two who finish in the same millisecond, the one who was ahead wins, and
   the order off the start line is part of the seeded day.
