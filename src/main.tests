@@ -106,6 +106,58 @@ test "a mistake in the meet exits with 1, and prints no results" with scenarios 
   })
 }
 
+// Ada of North on a flat course with no variation. `rivals` is the rest of the list of teams.
+fn flat_meet(length: Str, trials: Str, rivals: Str = "") -> Text {
+  """
+    \{"our_team": "North", "scoring": \{"scorers": 1, "displacers": 0, "tiebreaks": []},
+    "variation": \{"speed_percent": 0, "reserve_percent": 0},
+    "course": \{"profile": [
+      \{"at": "0 m", "elevation": "0 m"}, \{"at": "{length}", "elevation": "0 m"}
+    ]},
+    "plans": [\{"name": "Own pace"}],
+    "teams": [\{"name": "North", "runners": [\{"name": "Ada", "trials": [{trials}]}]}{rivals}]}
+    """
+}
+
+fn against_south(trials: Str) -> Text {
+  south = ", \{\"name\": \"South\", \"runners\": [\{\"trials\": [{trials}]}]}"
+  flat_meet("5 km", `"5 km in 20:00"`, south)
+}
+
+fn refusal(message: Str) -> CommandResult {
+  CommandResult { exit_code: 1, stderr: "xcplan: meet.json: {message}\n" }
+}
+
+fn ada_alone_in(time: Str) -> CommandResult {
+  CommandResult {
+    stdout: """
+      Race 1 of seed 1: Own pace
+
+      Place  Team   Score  Places
+          1  North      1  1
+
+      Finish  Points  Runner  Team   {"Time".pad_start(time.size)}
+           1       1  Ada     North  {time}
+
+      """,
+  }
+}
+
+test "a slip in one of a rival's three trials is refused" with scenarios {
+  command = each("compare", "race")
+  with_meet(against_south(`"1600 m in 5:52", "3200 m in 10:25", "5 km in 19:50"`), () => {
+    expect run_command("{command} meet.json") == refusal(
+      "#1 of South has a longer trial at a pace as fast as a shorter one, which leaves no reserve"
+    )
+  })
+}
+
+test "trials that are close in length may be at any pace" with scenarios {
+  with_meet(flat_meet("5 km", `"1500 m in 5:30", "1600 m in 5:45", "5 km in 19:50"`), () => {
+    expect run_command("race meet.json") == ada_alone_in("19:49.8")
+  })
+}
+
 test "a missing file or a bad option exits with 2" with scenarios {
   with_meet(small_meet, () => {
     expect run_command("race none.json").exit_code == 2
