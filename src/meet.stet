@@ -201,6 +201,13 @@ pub fn read(text: Str) -> Meet {
       and (result.runners, result.setup.usual) == field
   }
 
+  // Nobody on any team is raced on trials that contradict each other.
+  claim if succeeds {
+    json.decode_strict<MeetFile>(text) returns entered and every team in entered.teams {
+      every runner in team.runners { trials.slows_with_distance(runner.trials) }
+    }
+  }
+
   file = decode(text)
   course = Course(file.course.profile, file.wind)
   for narrow in file.course.narrows { check_narrow(narrow, course) }

@@ -125,6 +125,27 @@ test "mistakes in the course and the teams" {
     == "Reds has no runners to plan for"
 }
 
+// The small meet has a runner with this one trial on each team.
+table Entrant | trial: Str        | called: Str {
+  rival       | `"5 km in 20:20"` | "#2 of Blues"
+  ours        | `"5 km in 20:30"` | "Bea of Reds"
+  unscored    | `"5 km in 17:30"` | "#1 of Greens"
+}
+
+type Laps = Int where 4 <= it <= 12  // of 400 m
+type LapSeconds = Int where 90 <= it <= 99
+
+test "a much longer trial that's no slower is refused, wherever it comes among her trials" (
+  entrant: Entrant,
+  runs: List<(Laps, LapSeconds)>,
+) {
+  written = runs.map(((laps, lap)) => "\"{laps * 400} m in {units.clock(laps * lap * 1000)}\"")
+  if runs.any(long => runs.any(short => F64(long.0) / F64(short.0) >= 1.5 and long.1 <= short.1)) {
+    expect complaint(entrant.trial, written.join(", "))
+      .starts_with("{entrant.called} has a longer trial at a pace as fast as a shorter one")
+  }
+}
+
 test "mistakes at the edge of what's allowed" {
   expect complaint(`"300 m"`, `"-1 m"`) == "a narrow stretch can't run from -1 m to 400 m"
   expect complaint(`"300 m"`, `"400 m"`) == "a narrow stretch can't run from 400 m to 400 m"

@@ -65,6 +65,17 @@ spec fn Trial.is_as_good_as(self, meters: Int, seconds: Int) -> Bool {
   @distance.millimeters >= meters * meter and @time <= seconds * second
 }
 
+// Over half as far again or more, she's always slower.
+pub spec fn slows_with_distance(trials: [Trial]) -> Bool {
+  every long in trials {
+    every short in trials {
+      if 2 * long.distance.millimeters >= 3 * short.distance.millimeters {
+        long.time * short.distance.millimeters > short.time * long.distance.millimeters
+      }
+    }
+  }
+}
+
 pub fn fit(trials: [Trial]) -> Fitness {
   claim if succeeds {
     every trial in trials { trial.distance.millimeters <= 12 * trial.time }
