@@ -2,9 +2,8 @@
 
 ## Open questions
 - Should trials that are odd but possible be refused, or warned of? These are all raced as written:
-  3200 m in 10:25 beside 1600 m in 5:52 and 5 km in 19:50; a lone 400 m in 1:10, which gives 5 km in
-  28:00; and that distance in 1:05 beside 100 m in 0:14, which gives 5 km in 14:07. `compare` shows
-  the fitted paces of our team only, so such a slip in a rival's trials is easy to miss.
+  a lone 400 m in 1:10, which gives 5 km in 28:00, and that distance in 1:05 beside 100 m in 0:14,
+  which gives 5 km in 14:07.
 - Should the verdict need a least number of races? It uses two standard errors however few there
   are, so with `--races 2` it often names a winner by chance, and sometimes the wrong one.
 
@@ -16,8 +15,11 @@
    reserve that she doesn't have.
 5. Every plan faces the same good and bad days, and the same file and seed give the same answer.
 6. Nobody passes in a single-file stretch.
-7. A mistake in my meet file is pointed out, and never raced as if I had meant it.
+7. A mistake in my meet file is pointed out, and never raced as if I had meant it. The limit is a
+   slip in a trial that passes every rule for trials, which can't be told from a real time.
 8. A runner pays for all the ground that she covers, however short the hill.
+9. Nobody is raced on trials that contradict each other: one is at least 1.5 times as long as
+   another, and at the same pace or a faster one.
 
 ## Other rules that a user would notice
 - The meet file supplies the scoring and tiebreak rules, and has to state them.

@@ -98,12 +98,24 @@ fn check_narrow(narrow: Narrow, course: Course) {
   }
 }
 
+spec fn TeamEntry.has_consistent_trials(self) -> Bool {
+  every runner in @runners { trials.slows_with_distance(runner.trials) }
+}
+
 // An anonymous runner is called by her position in her team's list.
 fn read_runners(teams: [TeamEntry]) -> (List<Runner>, List<Fitness>) {
+  claim if succeeds {
+    every team in teams { team.has_consistent_trials() }
+  }
+
   var runners = List<Runner>(), usual = List<Fitness>()
   for team, entry in teams {
+    invariant every done in teams[..team] { done.has_consistent_trials() }
+
     first = runners.size
     for at, runner in entry.runners {
+      invariant every done in entry.runners[..at] { trials.slows_with_distance(done.trials) }
+
       name: Text = runner.name else "#{at + 1}"
       usual.push(trials.fit(runner.trials) catch problem {
         fail Mistake { message: "{name} of {entry.name} {problem.message}" }
@@ -203,9 +215,8 @@ pub fn read(text: Str) -> Meet {
 
   // Nobody on any team is raced on trials that contradict each other.
   claim if succeeds {
-    json.decode_strict<MeetFile>(text) returns entered and every team in entered.teams {
-      every runner in team.runners { trials.slows_with_distance(runner.trials) }
-    }
+    json.decode_strict<MeetFile>(text) returns entered
+      and every team in entered.teams { team.has_consistent_trials() }
   }
 
   file = decode(text)

@@ -38,12 +38,20 @@ pub table Problem | message: Str {
   unlikely_speed  | "has trials that give no believable speed, so check their distances and times"
 }
 
+fn Trial.is_much_longer_than(self, other: Trial) -> Bool {
+  2 * @distance.millimeters >= 3 * other.distance.millimeters
+}
+
 // Trials of much the same distance can't tell speed from reserve: a few seconds either way would
 // move the reserve by hundreds of meters.
 pub fn can_measure_reserve(trials: [Trial]) -> Bool {
-  trials.any(
-    long => trials.any(short => 2 * long.distance.millimeters >= 3 * short.distance.millimeters)
-  )
+  trials.any(long => trials.any(short => long.is_much_longer_than(short)))
+}
+
+// Nobody who ran the short one all out could keep up its pace for much longer.
+fn Trial.contradicts(self, short: Trial) -> Bool {
+  @is_much_longer_than(short)
+    and @time * short.distance.millimeters <= short.time * @distance.millimeters
 }
 
 fn Trial.millimeters(self) -> F64 { F64(@distance.millimeters) }
@@ -91,7 +99,13 @@ pub fn fit(trials: [Trial]) -> Fitness {
     }
   }
 
+  claim if not slows_with_distance(trials) { fails Problem.no_reserve }
+
   if trials.is_empty() { fail Problem.no_trials }
+
+  // Each pair is checked, since a third trial can pull the fit back to a believable one.
+  if trials.any(long => trials.any(short => long.contradicts(short))) { fail Problem.no_reserve }
+
   mean_distance = trials.sum(trial => trial.millimeters()) / F64(trials.size)
   mean_time = trials.sum(trial => trial.seconds()) / F64(trials.size)
   speed = if can_measure_reserve(trials) {

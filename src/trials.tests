@@ -31,12 +31,24 @@ test "trials that no runner could have run are refused" {
   expect fit_of([]) fails :no_trials
   expect fit_of(["1600 m in 7:00", "3200 m in 13:00"]) fails :no_reserve
   expect fit_of(["1600 m in 6:00", "3200 m in 12:00"]) fails :no_reserve
-  expect fit_of(["1600 m in 6:00", each("3200 m in 6:00", "3200 m in 5:00")]) fails :unlikely_speed
+  expect fit_of(["1600 m in 6:00", each("3200 m in 6:00", "3200 m in 5:00")]) fails :no_reserve
   expect fit_of([each("5 m in 20:00", "5 km in 0:20")]) fails :unlikely_speed
 }
 
+test "trials whose fitted time doesn't rise with the distance give no speed" {
+  twice = each("1400 m in 3:35", "1400 m in 3:30")  // The line is level, or it falls.
+  expect fit_of(["1 km in 10:00", twice, twice, "1500 m in 15:30"]) fails :unlikely_speed
+}
+
+test "trials contradict each other from exactly half as far again, at exactly the same pace" {
+  expect fit_of(["2000 m in 7:20", "3000 m in 11:00", "5 km in 19:50"]) fails :no_reserve
+  expect fit_of(["2000 m in 7:20", "3000 m in 11:00.001", "5 km in 19:50"]) succeeds
+  expect fit_of(["2000 m in 7:20", "2999.999 m in 10:50", "5 km in 19:50"]) succeeds
+}
+
 test "an impossible trial is refused, even if the others make up for it" {
-  expect fit_of(["1600 m in 5:52", "3200 m in 2:25", "5 km in 19:50"]) fails :too_fast
+  expect fit_of(["1600 m in 5:52", "3200 m in 2:25", "5 km in 19:50"]) fails :no_reserve
+  expect fit_of(["1600 m in 5:52", "2000 m in 2:25", "5 km in 19:50"]) fails :too_fast
   expect fit_of(["1600 m in 1:00", "5 km in 21:45"]) fails :too_fast
   expect fit_of(["240 m in 0:20", "5 km in 21:45"]) succeeds  // That's exactly 12 m/s.
   expect fit_of(["241 m in 0:20", "5 km in 21:45"]) fails :too_fast
