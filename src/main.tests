@@ -158,6 +158,31 @@ test "trials that are close in length may be at any pace" with scenarios {
   })
 }
 
+test "sprints alone are refused for a long race, on any team" with scenarios {
+  command = each("compare", "race")
+  (text, runner) = each(
+    (against_south(`"400 m in 1:10"`), "#1 of South"),
+    (flat_meet("5 km", `"400 m in 1:10", "800 m in 2:35"`), "Ada of North"),
+  )
+
+  with_meet(text, () => {
+    expect run_command("{command} meet.json")
+      == refusal("{runner} needs a trial of at least 1500 m")
+  })
+}
+
+test "a sprint is fitted beside a trial that's long enough" with scenarios {
+  with_meet(flat_meet("5 km", `"400 m in 1:10", "1500 m in 5:25"`), () => {
+    expect run_command("race meet.json") == ada_alone_in("18:56.3")
+  })
+}
+
+test "a trial as long as a short course is enough" with scenarios {
+  with_meet(flat_meet("1 km", `"1000 m in 3:20"`), () => {
+    expect run_command("race meet.json") == ada_alone_in("3:20.0")
+  })
+}
+
 test "a missing file or a bad option exits with 2" with scenarios {
   with_meet(small_meet, () => {
     expect run_command("race none.json").exit_code == 2
