@@ -12,7 +12,7 @@ import ./race { Setup }
 import ./scoring { Rules }
 import ./traffic { Narrow }
 import ./trials { Trial }
-import ./units { Length, Unit }
+import ./units { Length, Unit, meter }
 
 type Name = Text
   where not it.is_blank() and not it.char_list().any(c => c.is_unsafe_to_print()),
@@ -100,6 +100,12 @@ fn check_narrow(narrow: Narrow, course: Course) {
 
 spec fn TeamEntry.has_consistent_trials(self) -> Bool {
   every runner in @runners { trials.slows_with_distance(runner.trials) }
+}
+
+spec fn TeamEntry.has_covered(self, distance: Int) -> Bool {
+  every runner in @runners {
+    any trial in runner.trials { trial.distance.millimeters >= distance }
+  }
 }
 
 // An anonymous runner is called by her position in her team's list.
@@ -217,6 +223,13 @@ pub fn read(text: Str) -> Meet {
   claim if succeeds {
     json.decode_strict<MeetFile>(text) returns entered
       and every team in entered.teams { team.has_consistent_trials() }
+  }
+
+  // Everyone has run 1500 m, or else the length of the course that she's raced on.
+  claim if succeeds {
+    json.decode_strict<MeetFile>(text) returns entered and every team in entered.teams {
+      team.has_covered(min(1500 * meter, result.setup.course.length))
+    }
   }
 
   file = decode(text)

@@ -95,9 +95,13 @@ test "splits are at each whole unit, or else where the file says, in order" {
   expect splits_with(`"splits": ["2 mi"],`) fails Mistake { .. }
 }
 
-fn complaint(piece: Str, replacement: Str) -> Text {
-  _ = read(small_meet_with(piece, replacement)) catch mistake { return mistake.message }
+fn complaint_about(text: Str) -> Text {
+  _ = read(text) catch mistake { return mistake.message }
   "accepted"
+}
+
+fn complaint(piece: Str, replacement: Str) -> Text {
+  complaint_about(small_meet_with(piece, replacement))
 }
 
 test "a bad value or a misspelled field is given with its line" {
@@ -144,6 +148,26 @@ test "a much longer trial that's no slower is refused, wherever it comes among h
     expect complaint(entrant.trial, written.join(", "))
       .starts_with("{entrant.called} has a longer trial at a pace as fast as a shorter one")
   }
+}
+
+type Hundreds = Int where 3 <= it <= 18  // of meters
+type Finish = Int where 11 <= it <= 20   // in hundreds of meters, past the small meet's turn
+type Runs = List<Hundreds> where it.size > 0
+
+test "a runner is refused just when she has run neither 1500 m nor the course's length" (
+  entrant: Entrant,
+  finish: Finish,
+  runs: Runs,
+) {
+  // These are all true times for 4 m/s and a reserve of 100 m.
+  written = runs.map(run => "\"{run * 100} m in {units.clock((run - 1) * 25_000)}\"")
+  text = small_meet_with(entrant.trial, written.join(", ")).replace("2 km", "{finish * 100} m")
+  expect complaint_about(text)
+    == if runs.any(run => run >= 15 or run >= finish) {
+      "accepted"
+    } else {
+      "{entrant.called} needs a trial of at least {min(finish, 15) * 100} m"
+    }
 }
 
 test "mistakes at the edge of what's allowed" {
