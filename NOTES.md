@@ -1,9 +1,6 @@
 # Notes
 
 ## Open questions
-- Should trials that are odd but possible be refused, or warned of? These are all raced as written:
-  a lone 400 m in 1:10, which gives 5 km in 28:00, and that distance in 1:05 beside 100 m in 0:14,
-  which gives 5 km in 14:07.
 - Should the verdict need a least number of races? It uses two standard errors however few there
   are, so with `--races 2` it often names a winner by chance, and sometimes the wrong one.
 
@@ -20,6 +17,7 @@
 8. A runner pays for all the ground that she covers, however short the hill.
 9. Nobody is raced on trials that contradict each other: one is at least 1.5 times as long as
    another, and at the same pace or a faster one.
+10. Nobody is raced without a trial of at least 1500 m, or of the course's length if that's shorter.
 
 ## Other rules that a user would notice
 - The meet file supplies the scoring and tiebreak rules, and has to state them.
@@ -30,6 +28,8 @@
 - Trials are refused if they leave under 1 m of reserve, give a sustainable speed outside 0.5 to
   6.5 m/s, or include one that's beyond the world record: over 12 m/s, or further than 6.5 m/s for its
   time and 250 m more, such as 5 km in 12:10. That goes for invented runners too.
+- Where a trial has to be as long as the course, the message gives that length as the file spells it,
+  such as "at least 0.5 mi".
 - A slope over 50%, a wind over 20 m/s and a length over 1000 km are refused.
 - Names are compared without regard to case, and a runner can be in only one pack of a plan.
 - A runner's effort is at most 150% of her sustainable speed. Easing off refills the reserve by a

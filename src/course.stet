@@ -91,6 +91,9 @@ pub fn Course.new(profile: [Point], wind: Wind?) -> Course {
   Course { profile, length: profile[profile.size - 1].at.millimeters, ground: Ground { sections } }
 }
 
+// The course's length, as the coach wrote it.
+pub fn Course.finish(self) -> Length { @profile[@profile.size - 1].at }
+
 pub fn Course.section_at(self, position: Int) -> Section {
   require 0 <= position < @length
 

@@ -84,9 +84,8 @@ fn check_distinct(names: [Text], place: Str) {
 
 fn check_on_course(what: Str, point: Length, course: Course) {
   if not (0 < point.millimeters <= course.length) {
-    finish = course.profile[course.profile.size - 1].at
     fail Mistake {
-      message: "{what} at {point}, but that has to be after the start and no later than the finish at {finish}",
+      message: "{what} at {point}, but that has to be after the start and no later than the finish at {course.finish()}",
     }
   }
 }
@@ -98,8 +97,12 @@ fn check_narrow(narrow: Narrow, course: Course) {
   }
 }
 
+spec fn RunnerEntry.has_consistent_trials(self) -> Bool {
+  not @trials.is_empty() and trials.slows_with_distance(@trials)
+}
+
 spec fn TeamEntry.has_consistent_trials(self) -> Bool {
-  every runner in @runners { trials.slows_with_distance(runner.trials) }
+  every runner in @runners { runner.has_consistent_trials() }
 }
 
 spec fn TeamEntry.has_covered(self, distance: Int) -> Bool {
@@ -109,6 +112,22 @@ spec fn TeamEntry.has_covered(self, distance: Int) -> Bool {
 }
 
 // An anonymous runner is called by her position in her team's list.
+fn TeamEntry.name_of(self, at: Int) -> Text { @runners[at].name else "#{at + 1}" }
+
+// A runner with no trials at all is told so when they're fitted.
+fn check_trial_lengths(team: TeamEntry, needed: Length) {
+  claim if succeeds and team.has_consistent_trials() { team.has_covered(needed.millimeters) }
+
+  for at, runner in team.runners {
+    if not runner.trials.is_empty()
+        and runner.trials.all(trial => trial.distance.millimeters < needed.millimeters) {
+      fail Mistake {
+        message: "{team.name_of(at)} of {team.name} needs a trial of at least {needed}",
+      }
+    }
+  }
+}
+
 fn read_runners(teams: [TeamEntry]) -> (List<Runner>, List<Fitness>) {
   claim if succeeds {
     every team in teams { team.has_consistent_trials() }
@@ -120,9 +139,9 @@ fn read_runners(teams: [TeamEntry]) -> (List<Runner>, List<Fitness>) {
 
     first = runners.size
     for at, runner in entry.runners {
-      invariant every done in entry.runners[..at] { trials.slows_with_distance(done.trials) }
+      invariant every done in entry.runners[..at] { done.has_consistent_trials() }
 
-      name: Text = runner.name else "#{at + 1}"
+      name = entry.name_of(at)
       usual.push(trials.fit(runner.trials) catch problem {
         fail Mistake { message: "{name} of {entry.name} {problem.message}" }
       })
@@ -244,6 +263,8 @@ pub fn read(text: Str) -> Meet {
     fail Mistake { message: "{file.our_team} has no runners to plan for" }
   }
 
+  needed = trials.length_needed(course.finish())
+  for team in file.teams { check_trial_lengths(team, needed) }
   (runners, usual) = read_runners(file.teams)
 
   if file.plans.is_empty() {

@@ -170,6 +170,26 @@ test "a runner is refused just when she has run neither 1500 m nor the course's 
     }
 }
 
+fn complaint_on_course(length: Str, trial: Str) -> Text {
+  complaint_about(
+    small_meet_with("5 km in 20:30", trial).replace(`"1 km"`, `"500 m"`).replace("2 km", length)
+  )
+}
+
+test "a trial's length counts to the millimeter, and a short course is named as it was written" {
+  needs = "Bea of Reds needs a trial of at least"
+  length = each("2 km", "1.5 km")
+  expect complaint_on_course(length, "1.5 km in 5:30") == "accepted"
+  expect complaint_on_course(length, "1499.999 m in 5:30") == "{needs} 1500 m"
+  expect complaint_on_course("0.5 mi", "880 yd in 2:40") == "accepted"
+  expect complaint_on_course("0.5 mi", "804.671 m in 2:40") == "{needs} 0.5 mi"
+}
+
+test "a sprint that's too short to fit at all is refused for its length" {
+  expect complaint("5 km in 20:30", "100 m in 0:14")
+    == "Bea of Reds needs a trial of at least 1500 m"
+}
+
 test "mistakes at the edge of what's allowed" {
   expect complaint(`"300 m"`, `"-1 m"`) == "a narrow stretch can't run from -1 m to 400 m"
   expect complaint(`"300 m"`, `"400 m"`) == "a narrow stretch can't run from 400 m to 400 m"

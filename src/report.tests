@@ -37,7 +37,7 @@ table Edge           | piece: Str                       | replacement: Str {
   all_single_file    | `"from": "300 m", "to": "400 m"` | `"from": "0 m", "to": "2 km"`
   pack_to_the_line   | `"until": "1 km"`                | `"until": "2 km", "pacer": "Ada"`
   pack_for_a_step    | `"Own pace"}`                    | `"Brief", "packs": [{"until": "0.001 m"}]}`
-  walker             | "5 km in 22:00"                  | "800 m in 20:00"
+  walker             | "5 km in 22:00"                  | "1600 m in 46:40"
   flier              | "5 km in 17:30"                  | "6.7 km in 16:40"
   tiny_reserve       | "5 km in 20:30"                  | `1601 m in 6:40", "3201 m in 13:20`
   huge_reserve       | "5 km in 19:50"                  | `600 km in 1538:00", "1000 km in 9000:00`

@@ -31,6 +31,12 @@ pub const fastest = 6500
 const record_reserve = 250 * meter
 const fastest_sprint = 12 * meter
 
+// Sprints alone can't predict a long race, so a runner needs one trial that's at least this long.
+pub fn length_needed(race: Length) -> Length {
+  enough = Length { millimeters: 1500 * meter, written: "1500 m" }
+  if race.millimeters < enough.millimeters { race } else { enough }
+}
+
 pub table Problem | message: Str {
   no_trials       | "needs at least one time trial"
   too_fast        | "has a trial that's faster than the world record, so check its distance and time"
