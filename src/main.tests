@@ -183,6 +183,39 @@ test "a trial as long as a short course is enough" with scenarios {
   })
 }
 
+const two_pairs = """
+  \{"our_team": "North", "scoring": \{"scorers": 2, "displacers": 0, "tiebreaks": []},
+  "course": \{"profile": [\{"at": "0 m", "elevation": "0 m"}, \{"at": "3 km", "elevation": "0 m"}]},
+  "plans": [\{"name": "Own pace"}, \{"name": "Together", "packs": [\{"until": "2 km"}]}],
+  "teams": [
+    \{"name": "North", "runners": [
+      \{"name": "Ada", "trials": ["1600 m in 5:32", "5 km in 19:05"]},
+      \{"name": "Bea", "trials": ["1600 m in 6:18", "5 km in 21:20"]}
+    ]},
+    \{"name": "South", "runners": [\{"trials": ["5 km in 19:30"]}, \{"trials": ["5 km in 20:10"]}]}
+  ]}
+  """
+
+const report_of_29: Str = embed "../test/two_pairs_29_races.txt"
+const report_of_30: Str = embed "../test/two_pairs_30_races.txt"
+
+test "a best plan is named from 30 races, and not from 29" with scenarios {
+  with_meet(two_pairs, () => {
+    expect run_command("compare meet.json --races 30") == CommandResult { stdout: report_of_30 }
+    expect run_command("compare meet.json --races 29") == CommandResult { stdout: report_of_29 }
+  })
+}
+
+const invitational: Str = embed "../examples/invitational.json"
+
+test "two lucky races in the example name no best plan" with scenarios {
+  with_meet(invitational, () => {
+    report = run_command("compare meet.json --races 2 --seed 10").stdout
+    expect not report.contains("scores best")
+    expect report.lines().has("Too few races to name a best plan: run at least 30.")
+  })
+}
+
 test "a missing file or a bad option exits with 2" with scenarios {
   with_meet(small_meet, () => {
     expect run_command("race none.json").exit_code == 2
