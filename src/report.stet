@@ -81,6 +81,11 @@ fn verdict(meet: Meet, totals: [PlanTotals]) -> Text {
 }
 
 fn score_sections(meet: Meet, totals: [PlanTotals], races: Int) -> List<Text> {
+  // Under 30 races, all that follows the table of two or more plans is that there are too few.
+  claim if races < 30 and totals.size > 1 and not totals[0].standings.is_empty() {
+    result.size == 2 and result[1] == "Too few races to name a best plan: run at least 30.\n"
+  }
+
   if totals[0].standings.is_empty() {
     entered = meet.our_runners().size.with_noun("runner", "runners")
     return [

@@ -26,6 +26,19 @@ test "of three plans, each is set against the first, and the verdict is on the b
   expect verdict(entered, totals) == "Other scores best, 3.00 points lower than Pack on average.\n"
 }
 
+type Handful = Int where 1 <= it < 30
+
+test "no report of a handful of races ranks the plans, however far apart they are" (
+  races: Handful,
+  seed: Int,
+  is_reckless: Bool,
+) {
+  pack = if is_reckless { `"until": "2 km", "pacer": "Ada"` } else { `"until": "1 km"` }
+  text = compare(meet.read(small_meet_with(`"until": "1 km"`, pack)), seed, races)
+  expect text.lines().filter(line => line.contains("best"))
+    == ["Too few races to name a best plan: run at least 30."]
+}
+
 test "an incomplete team is told why it has no score" {
   text = compare(meet.read(small_meet_with(`"scorers": 2`, `"scorers": 4`)), 1, 3)
   expect text.contains("Reds has 3 runners and needs 4 to score") and not text.contains("Wins")
