@@ -1,8 +1,7 @@
 # Notes
 
 ## Open questions
-- Should the verdict need a least number of races? It uses two standard errors however few there
-  are, so with `--races 2` it often names a winner by chance, and sometimes the wrong one.
+None.
 
 ## Rules that must always hold
 1. A team's score is exactly the sum of its scorers' places, under the rules that I supplied.
@@ -18,6 +17,7 @@
 9. Nobody is raced on trials that contradict each other: one is at least 1.5 times as long as
    another, and at the same pace or a faster one.
 10. Nobody is raced without a trial of at least 1500 m, or of the course's length if that's shorter.
+11. No plan is called best from fewer than 30 races, and no two are called too close.
 
 ## Other rules that a user would notice
 - The meet file supplies the scoring and tiebreak rules, and has to state them.

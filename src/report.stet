@@ -67,10 +67,17 @@ fn score_table(meet: Meet, totals: [PlanTotals], races: Int) -> Text {
   unicode.format_table(rows, [:left, :right, :right, :right, :right])
 }
 
+// A handful of days can agree by chance, and then the margin for chance is itself too small.
+const least_races = 30
+
 // Sets the plan with the lowest average score against the next lowest.
-fn verdict(meet: Meet, totals: [PlanTotals]) -> Text {
+fn verdict(meet: Meet, totals: [PlanTotals], races: Int) -> Text {
   ranked = List.filled_by(totals.size, at => at).sorted_by(at => totals[at].total_score())
   [best, next, ..] = ranked else return "Add a second plan to compare with this one.\n"
+  if races < least_races {
+    return "Too few races to name a best plan: run at least {least_races}.\n"
+  }
+
   (best_name, next_name) = (meet.plans[best].name, meet.plans[next].name)
   change = comparison.difference(totals[best].standings, totals[next].standings)
   if not change.is_beyond_chance() {
@@ -95,7 +102,7 @@ fn score_sections(meet: Meet, totals: [PlanTotals], races: Int) -> List<Text> {
 
   [
     "Team scores (averages, and lower is better)\n" + score_table(meet, totals, races),
-    verdict(meet, totals),
+    verdict(meet, totals, races),
   ]
 }
 

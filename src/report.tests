@@ -5,6 +5,11 @@ fn scoring(scores: [Int]) -> PlanTotals {
   PlanTotals { standings: scores.map(score => Standing { score, place: 1 }), runners: [] }
 }
 
+// Thirty races, with each of two scores in half of them.
+fn thirty(first: Int, second: Int) -> PlanTotals {
+  scoring(List.filled(15, first) + List.filled(15, second))
+}
+
 test "the usual range leaves out the best and worst tenth" {
   expect usual_range(scoring([99, 20, 21, 22, 23, 24, 25, 26, 27, 15])) == "20-27"
   expect usual_range(scoring([40])) == "40-40"
@@ -12,18 +17,20 @@ test "the usual range leaves out the best and worst tenth" {
 
 test "the verdict names the lower score, unless chance could explain it" {
   entered = meet.read(small_meet)
-  expect verdict(entered, [scoring([30, 60]), scoring([28, 58])])
+  expect verdict(entered, [thirty(30, 60), thirty(28, 58)], 30)
     == "Pack scores best, 2.00 points lower than Own pace on average.\n"
-  expect verdict(entered, [scoring([30, 60]), scoring([27, 61])]).contains("too close to call")
-  expect verdict(entered, [scoring([30, 60])]).starts_with("Add a second plan")
+  expect verdict(entered, [thirty(30, 60), thirty(25, 64)], 30).contains("too close to call")
+  expect verdict(entered, [scoring([30, 60])], 2).starts_with("Add a second plan")
+  expect verdict(entered, [thirty(30, 60)], 30).starts_with("Add a second plan")
 }
 
 test "of three plans, each is set against the first, and the verdict is on the best two" {
   entered =
     meet.read(small_meet_with(`{"name": "Own pace"}`, `{"name": "Own pace"}, {"name": "Other"}`))
-  totals = [scoring([30, 60]), scoring([20, 50]), scoring([23, 53])]
-  expect score_table(entered, totals, 2).count("better in 100%, worse in 0%") == 2
-  expect verdict(entered, totals) == "Other scores best, 3.00 points lower than Pack on average.\n"
+  totals = [thirty(30, 60), thirty(20, 50), thirty(23, 53)]
+  expect score_table(entered, totals, 30).count("better in 100%, worse in 0%") == 2
+  expect verdict(entered, totals, 30)
+    == "Other scores best, 3.00 points lower than Pack on average.\n"
 }
 
 type Handful = Int where 1 <= it < 30
@@ -42,6 +49,7 @@ test "no report of a handful of races ranks the plans, however far apart they ar
 test "an incomplete team is told why it has no score" {
   text = compare(meet.read(small_meet_with(`"scorers": 2`, `"scorers": 4`)), 1, 3)
   expect text.contains("Reds has 3 runners and needs 4 to score") and not text.contains("Wins")
+  expect not text.contains("Too few races")
 }
 
 table Edge           | piece: Str                       | replacement: Str {

@@ -11,7 +11,7 @@ Plan      Score  Usually  Place  Wins  Against Own pace
 Own pace    4.8      4-7    1.4   55%
 Pack        4.3      3-6    1.4   60%  better in 45%, worse in 0%
 
-Pack scores best, 0.50 points lower than Own pace on average.
+Too few races to name a best plan: run at least 30.
 
 A split is her average time from the start, with the reserve that she has left. The reserve is
 low at 20%, and runs out if it's empty more than 50 m from the finish.
