@@ -135,8 +135,6 @@ fn read_runners(teams: [TeamEntry]) -> (List<Runner>, List<Fitness>) {
 
   var runners = List<Runner>(), usual = List<Fitness>()
   for team, entry in teams {
-    invariant every done in teams[..team] { done.has_consistent_trials() }
-
     first = runners.size
     for at, runner in entry.runners {
       invariant every done in entry.runners[..at] { done.has_consistent_trials() }

@@ -79,7 +79,7 @@ spec fn Trial.is_as_good_as(self, meters: Int, seconds: Int) -> Bool {
   @distance.millimeters >= meters * meter and @time <= seconds * second
 }
 
-// Over half as far again or more, she's always slower.
+// Her pace is slower in any trial that's at least half as long again as another.
 pub spec fn slows_with_distance(trials: [Trial]) -> Bool {
   every long in trials {
     every short in trials {
