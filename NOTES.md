@@ -1,7 +1,11 @@
 # Notes
 
 ## Open questions
-None.
+- Should the order in which a pack lists its runners matter? If its two fastest are exactly equal, the
+  one who's listed first takes the wind. `suggest` calls my plan the same as its own however it's
+  ordered, as I asked, so in that one case the plan that it names races a little differently from the
+  one that it tried, and rule 13 was checked with the other runner in front. Giving the lead by file
+  order would settle it, but would change what `compare` and `race` answer.
 
 ## Rules that must always hold
 1. A team's score is exactly the sum of its scorers' places, under the rules that I supplied.
@@ -18,6 +22,13 @@ None.
    another, and at the same pace or a faster one.
 10. Nobody is raced without a trial of at least 1500 m, or of the course's length if that's shorter.
 11. No plan is called best from fewer than 30 races, and no two are called too close.
+12. A suggested plan is always accepted when I paste it into the file, and `compare` then prints the
+    very report that `suggest` did.
+13. A suggested plan is safe over the 100 search races, and never scores worse there than no packs.
+    It's unsafe if any of our runners, packed or not, runs out on more days than she does with no
+    packs, by more than `--risk` percent of the races.
+14. No day that picks a suggested plan is a day that reports on it.
+15. The meet file is never changed.
 
 ## Other rules that a user would notice
 - The meet file supplies the scoring and tiebreak rules, and has to state them.
@@ -52,3 +63,17 @@ None.
 - Days are dealt to runners in the file's order, so adding or moving a runner deals them afresh.
 - "Usually" is the range of the middle 80% of scores. The best two plans are too close to call if
   their day-by-day difference is within two standard errors.
+- `suggest` ranks our runners as for a default pacer, by their usual time over the course's length on
+  the flat, with equals in file order. It packs only as many as the scorers and displacers together.
+- The search starts with no packs, and runs the next seed's races, or seed 0's after the largest. In
+  each round, every candidate whose runners are still unpacked is added to the packs so far for races
+  1 to 20, and the ten safe ones with the lowest totals run races 1 to 100. The lowest that's still
+  safe is chosen if it beats the packs so far by more than two standard errors. If not, the search ends.
+- Equal totals go to the pack that ends sooner, then the smaller one, then the one with faster
+  runners, then the faster pacer.
+- A suggestion lists its packs in the order chosen, and their runners fastest first. Its ends are spelled
+  as in the splits table's heading, or as the profile spells the finish. Its name is the first free one
+  of "Suggested", "Suggested 2" and so on.
+- If my plans already have the chosen runners, pacers and ends, however written or ordered, the first
+  such plan is named and nothing is added. Ends are the same if they're equal to the millimeter.
+- If our team is incomplete, `suggest` says only that, and exits with 0.
