@@ -20,13 +20,13 @@ pub fn Pack.new(
 ) -> Pack {
   require members.size > 0
 
-  fastest_first = members.sorted_by(id => flat_time(usual[id], course_length))
-  Pack {
-    members,
-    pacer: pacer else fastest_first[members.size - 1],
-    strongest: fastest_first[0],
-    until,
-  }
+  ranked = fastest_first(members, usual, course_length)
+  Pack { members, pacer: pacer else ranked[members.size - 1], strongest: ranked[0], until }
+}
+
+// Equals stay in the order that they're given in.
+pub fn fastest_first(runners: [Int], usual: [Fitness], course_length: Int) -> List<Int> {
+  runners.sorted_by(id => flat_time(usual[id], course_length))
 }
 
 fn flat_time(runner: Fitness, length: Int) -> F64 {
