@@ -1,7 +1,7 @@
 // The packs that the search for a plan tries.
 
 import ./meet { Meet }
-import ./packs
+import ./packs { Pack, Plan }
 import ./units { Length }
 
 // `runners` has the fastest first.
@@ -34,4 +34,17 @@ pub fn list(meet: Meet) -> List<Candidate> {
 
 pub fn Candidate.overlaps(self, other: Candidate) -> Bool {
   @runners.any(id => other.runners.has(id))
+}
+
+// The plan that a meet file would give, if it listed these packs.
+pub fn plan_of(meet: Meet, name: Str, chosen: [Candidate]) -> Plan {
+  Plan {
+    name,
+    packs: chosen.map(pack => {
+      Pack(
+        pack.runners, pack.pacer, pack.until.millimeters, meet.setup.usual,
+        meet.setup.course.length,
+      )
+    }),
+  }
 }

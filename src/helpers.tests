@@ -55,3 +55,34 @@ pub fn small_meet_with(piece: Str, replacement: Str) -> Text {
   if small_meet.count(piece) != 1 { panic("the piece has to appear exactly once") }
   small_meet.replace(piece, replacement)
 }
+
+// The JSON for runners with these sustainable paces, in seconds a kilometer. Each has only 30 m of
+// reserve, so that she can run out in a short race.
+fn runners_with(paces: [Int]) -> Text {
+  paces
+    .map(pace => {
+      (short, long) = (units.clock_tenths(pace * 500), units.clock_tenths(pace * 2000))
+      "\{\"trials\": [\"530 m in {short}\", \"2030 m in {long}\"]}"
+    })
+    .join(", ")
+}
+
+// 300 m into a strong wind and 300 m back, which is quick to search. Our team is North.
+pub fn short_meet(paces: [Int], scorers: Int, displacers: Int = 0) -> Text {
+  """
+    \{"our_team": "North",
+    "scoring": \{"scorers": {scorers}, "displacers": {displacers}, "tiebreaks": []},
+    "course": \{"profile": [
+      \{"at": "0 m", "elevation": "0 m", "heading": "N"},
+      \{"at": "300 m", "elevation": "0 m", "heading": "S"},
+      \{"at": "600 m", "elevation": "0 m"}
+    ]},
+    "wind": \{"speed": "25 mph", "from": "N"},
+    "splits": ["300 m"],
+    "plans": [\{"name": "Own pace"}],
+    "teams": [
+      \{"name": "South", "runners": [{runners_with([226, 234, 262, 270])}]},
+      \{"name": "North", "runners": [{runners_with(paces)}]}
+    ]}
+    """
+}
