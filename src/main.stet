@@ -4,6 +4,8 @@ import system
 import ./meet
 import ./report
 import ./results
+import ./search
+import ./suggestion
 
 // Compares cross-country race plans by the team score that they lead to.
 data Options { command: Command }
@@ -11,6 +13,7 @@ data Options { command: Command }
 type Command =
   | compare(file: cli.File, CompareOptions)  // compare the plans in a meet file, and print splits
   | race(file: cli.File, RaceOptions)  // print the full results of one seeded race, under each plan
+  | suggest(file: cli.File, SuggestOptions)  // search for a plan, and compare it with the others
 
 data CompareOptions {
   races: Count = 500,  // how many races to run under each plan
@@ -22,11 +25,18 @@ data RaceOptions {
   seed: Int = 1,      // chooses the good and bad days
 }
 
+data SuggestOptions {
+  races: Count = 500,      // how many races to run under each plan, for the report
+  seed: Int = 1,           // chooses the good and bad days
+  risk: search.Risk = 10,  // the percentage of days on which the packs may make a runner run out
+}
+
 type Count = Int where it >= 1
 
 Options is cli.Cli { command as "COMMAND" }
 CompareOptions is cli.Cli
 RaceOptions is cli.Cli
+SuggestOptions is cli.Cli { risk as "--risk P" }
 
 // Reads the meet, and prints what `describe` makes of it.
 fn print_report(file: cli.File, describe: fn(meet.Meet) -> Text) -> u8 {
@@ -49,5 +59,9 @@ fn main() -> u8 {
       print_report(file, entered => report.compare(entered, compare.seed, compare.races))
     :race(file, race) =>
       print_report(file, entered => results.sheet(entered, race.seed, race.number))
+    :suggest(file, suggest) => print_report(
+      file,
+      entered => suggestion.suggest(entered, suggest.seed, suggest.races, suggest.risk),
+    )
   }
 }

@@ -223,3 +223,113 @@ test "a missing file or a bad option exits with 2" with scenarios {
     expect run_command("").exit_code == 2
   })
 }
+
+// A mile to the north and a mile back. `fields` is the rest of the file.
+fn out_and_back(fields: Str) -> Text {
+  """
+    \{"our_team": "North",
+    "course": \{"profile": [
+      \{"at": "0 m", "elevation": "0 m", "heading": "N"},
+      \{"at": "1600 m", "elevation": "0 m", "heading": "S"},
+      \{"at": "3200 m", "elevation": "0 m"}
+    ]},
+    {fields}}
+    """
+}
+
+fn three_fours(scorers: Int = 4, plans: Str = `{"name": "Own pace"}`) -> Text {
+  out_and_back("""
+    "wind": \{"speed": "8 mph", "from": "N"},
+    "scoring": \{"scorers": {scorers}, "displacers": 0, "tiebreaks": []},
+    "plans": [{plans}],
+    "teams": [
+      \{"name": "North", "runners": [
+        \{"name": "Bea", "trials": ["5 km in 20:20"]}, \{"name": "Ada", "trials": ["5 km in 19:40"]},
+        \{"name": "Dara", "trials": ["5 km in 21:20"]}, \{"name": "Cleo", "trials": ["5 km in 20:40"]}
+      ]},
+      {anonymous_team("South", ["19:35", "20:10", "20:35", "21:10"])},
+      {anonymous_team("East", ["19:50", "20:25", "20:50", "21:25"])}
+    ]
+    """)
+}
+
+// `times` are for 5 km.
+fn anonymous_team(name: Str, times: [Str]) -> Text {
+  runners = times.map(time => "\{\"trials\": [\"5 km in {time}\"]}").join(", ")
+  "\{\"name\": \"{name}\", \"runners\": [{runners}]}"
+}
+
+const suggested_team_pack: Str = embed "../test/suggest_team_pack.txt"
+const suggested_at_any_risk: Str = embed "../test/suggest_any_risk.txt"
+const suggested_two_packs: Str = embed "../test/suggest_two_packs.txt"
+const suggested_no_packs: Str = embed "../test/suggest_no_packs.txt"
+
+test "suggest prints a safe plan and its report, and leaves the file alone" with scenarios {
+  with_meet(three_fours(), () => {
+    expect run_command("suggest meet.json") == CommandResult { stdout: suggested_team_pack }
+    expect scenarios.read_file("meet.json") == three_fours()
+  })
+}
+
+test "a higher risk allows a faster pacer" with scenarios {
+  with_meet(three_fours(), () => {
+    expect run_command("suggest meet.json --risk 100 --races 100")
+      == CommandResult { stdout: suggested_at_any_risk }
+  })
+}
+
+test "a team with a gap in it is given two packs" with scenarios {
+  text = out_and_back("""
+    "wind": \{"speed": "20 mph", "from": "N"}, "unit": "km", "splits": ["800 m", "1600 m"],
+    "scoring": \{"scorers": 3, "displacers": 1, "tiebreaks": []},
+    "plans": [\{"name": "Own pace"}],
+    "teams": [
+      {anonymous_team("North", ["22:10", "19:00", "22:30", "19:15", "22:35"])},
+      {anonymous_team("South", ["18:55", "19:10", "22:05", "22:20"])},
+      {anonymous_team("East", ["19:05", "19:20", "22:15", "22:30"])}
+    ]
+    """)
+  with_meet(text, () => {
+    expect run_command("suggest meet.json --seed 3 --races 10")
+      == CommandResult { stdout: suggested_two_packs }
+  })
+}
+
+test "a plan with no packs is suggested if none helps" with scenarios {
+  text = out_and_back("""
+    "scoring": \{"scorers": 2, "displacers": 0, "tiebreaks": []},
+    "plans": [\{"name": "suggested", "packs": [\{"until": "1 mi"}]}],
+    "teams": [
+      \{"name": "North", "runners": [
+        \{"name": "Ada", "trials": ["5 km in 19:00"]}, \{"name": "Bea", "trials": ["5 km in 22:00"]}
+      ]},
+      {anonymous_team("South", ["19:10", "21:50"])}
+    ]
+    """)
+  with_meet(text, () => {
+    expect run_command("suggest meet.json --races 30")
+      == CommandResult { stdout: suggested_no_packs }
+  })
+}
+
+test "an incomplete team is told that there's no plan to suggest" with scenarios {
+  with_meet(three_fours(scorers: 5), () => {
+    expect run_command("suggest meet.json")
+      == CommandResult { stdout: "North is incomplete, so there is no plan to suggest.\n" }
+  })
+}
+
+test "suggest refuses a bad option" with scenarios {
+  (option, value) = each(("--risk", "101"), ("--risk", "-1"), ("--risk", "2.5"), ("--races", "0"))
+  with_meet(three_fours(), () => {
+    answer = run_command("suggest meet.json {option} {value}")
+    expect answer.exit_code == 2 and answer.stdout.is_empty() and answer.stderr.contains(option)
+  })
+}
+
+test "suggest points out a mistake in a plan, even if the team is incomplete" with scenarios {
+  plans = `{"name": "Own pace"}, {"name": "Pair", "packs": [{"runners": ["Ada", "Zoe"], "until": "1 mi"}]}`
+  with_meet(three_fours(each(4, 5), plans), () => {
+    expect run_command("suggest meet.json") == refusal(`plan "Pair" names Zoe, who isn't in North`)
+  })
+}
