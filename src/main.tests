@@ -261,6 +261,7 @@ fn anonymous_team(name: Str, times: [Str]) -> Text {
 
 const suggested_team_pack: Str = embed "../test/suggest_team_pack.txt"
 const suggested_at_any_risk: Str = embed "../test/suggest_any_risk.txt"
+const already_planned: Str = embed "../test/suggest_already_planned.txt"
 const suggested_two_packs: Str = embed "../test/suggest_two_packs.txt"
 const suggested_no_packs: Str = embed "../test/suggest_no_packs.txt"
 
@@ -275,6 +276,17 @@ test "a higher risk allows a faster pacer" with scenarios {
   with_meet(three_fours(), () => {
     expect run_command("suggest meet.json --risk 100 --races 100")
       == CommandResult { stdout: suggested_at_any_risk }
+  })
+}
+
+test "a plan that's already in the file is named, and isn't added again" with scenarios {
+  plans = """
+    \{"name": "Own pace"},
+    \{"name": "Chase Ada", "packs": [\{"pacer": "Ada", "until": "1 mi"}]},
+    \{"name": "Team pack", "packs": [\{"until": "1760 yd"}]}
+    """
+  with_meet(three_fours(plans: plans), () => {
+    expect run_command("suggest meet.json --races 50") == CommandResult { stdout: already_planned }
   })
 }
 

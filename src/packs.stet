@@ -33,6 +33,16 @@ fn flat_time(runner: Fitness, length: Int) -> F64 {
   F64(length - runner.capacity) / F64(runner.sustainable)
 }
 
+fn Pack.is_same_as(self, other: Pack) -> Bool {
+  @members.sorted() == other.members.sorted() and @pacer == other.pacer and @until == other.until
+}
+
+// Whether they have the same runners, pacers and ends, in any order. No plan has a pack twice.
+pub fn Plan.has_same_packs(self, other: Plan) -> Bool {
+  @packs.size == other.packs.size
+    and @packs.all(pack => other.packs.any(theirs => pack.is_same_as(theirs)))
+}
+
 const seconds_to_close_gap = 5
 
 // The speed that brings a member to her place beside the pacer, who is `gap` ahead of her. She

@@ -30,6 +30,11 @@ fn plan_json(meet: Meet, name: Str, chosen: [Candidate]) -> Text {
 
 fn present(meet: Meet, chosen: [Candidate], seed: Int, races: Int) -> Text {
   plan = candidates.plan_of(meet, free_name(meet), chosen)
+  if meet.plans.first_where(own => own.has_same_packs(plan)) is some(own) {
+    return "The search chose a plan that you already have: {own.name}.\n\n"
+      + report.compare(meet, seed, races)
+  }
+
   "Add this to your plans:\n{plan_json(meet, plan.name, chosen)}\n\n"
     + report.compare(Meet { ..meet, plans: meet.plans + [plan] }, seed, races)
 }

@@ -1,4 +1,4 @@
-import ./helpers { short_meet, small_meet, small_meet_with }
+import ./helpers { meters, short_meet, small_meet, small_meet_with }
 
 const last_plan = `{"name": "Pack", "packs": [{"until": "1 km"}]}`
 
@@ -36,4 +36,44 @@ test "the report is the pasted plan's, even with the largest seed" {
   text = short_meet([228, 228, 228, 276], scorers: 3)
   output = suggest(meet.read(text), Int.max_value(), 5, 10)
   expect_same_when_pasted(text, `{"name": "Own pace"}`, output, Int.max_value(), 5)
+}
+
+// Says which plan two pairs are taken for, if the file has two plans with these packs.
+fn first_line_beside(packs: Str) -> Text {
+  plans = ["First", "Second"].map(name => "\{\"name\": \"{name}\", \"packs\": [{packs}]}")
+  text = short_meet([228, 232, 266, 270, 280], scorers: 4)
+    .replace(`{"name": "Own pace"}`, plans.join(", "))
+  chosen = [
+    Candidate { runners: [4, 5], pacer: 4, until: meters(300) },
+    Candidate { runners: [6, 7], pacer: 7, until: meters(600) },
+  ]
+
+  present(meet.read(text), chosen, 1, 1).lines()[0]
+}
+
+const front_pair = `{"runners": ["#2", "#1"], "pacer": "#1", "until": "0.3 km"}`
+const back_pair = `{"runners": ["#4", "#3"], "until": "600m"}`
+
+test "the first plan with the same packs is named, however they're written or ordered" {
+  expect first_line_beside(each("{front_pair}, {back_pair}", "{back_pair}, {front_pair}"))
+    == "The search chose a plan that you already have: First."
+}
+
+test "a plan with another runner, pacer or end, or with fewer packs, isn't the same" {
+  packs = each(
+    "",
+    front_pair,
+    "{front_pair.replace(`"#2"`, `"#5"`)}, {back_pair}",
+    "{front_pair.replace(`"#2"`, `"#2", "#5"`)}, {back_pair}",
+    "{front_pair.replace(`"pacer": "#1"`, `"pacer": "#2"`)}, {back_pair}",
+    "{front_pair.replace("0.3 km", "300.001 m")}, {back_pair}",
+  )
+
+  expect first_line_beside(packs) == "Add this to your plans:"
+}
+
+test "a plan with more packs isn't the same, so no packs are just a plan without any" {
+  expect present(meet.read(small_meet), [], 1, 2)
+    == "The search chose a plan that you already have: Own pace.\n\n"
+      + report.compare(meet.read(small_meet), 1, 2)
 }
