@@ -1,5 +1,7 @@
+import random
 import ./days
 import ./helpers { short_meet, small_meet }
+import ./results
 
 expect next_seed(1) == 2 and next_seed(-1) == 0 and next_seed(Int.max_value()) == 0
 
@@ -52,4 +54,116 @@ test "the team only chases its fastest runner if the coach accepts the risk" {
   entered = meet.read(short_meet([228, 238, 246, 276], scorers: 4))
   expect choose_packs(entered, 2, risk)
     == [Candidate { runners: [4, 5, 6, 7], pacer, until: entered.splits[0] }]
+}
+
+// A slow search, written from the ticket's words. It reads each plan from a meet file, and runs one
+// race at a time. `first` and `pacer` are positions in the ranking.
+data ModelPack { until: Int, size: Int, first: Int, pacer: Int }
+data ModelSearch { text: Text, ranked: List<Int>, seed: Int, risk: Int }
+data ModelRaces { standings: List<Standing>, days_empty: Map<Int, Int> }
+
+fn ModelSearch.runners(self, pack: ModelPack) -> [Int] {
+  @ranked[pack.first..pack.first + pack.size]
+}
+
+fn ModelSearch.race(self, packs: [ModelPack], races: Int) -> ModelRaces {
+  names = meet.read(@text).runners.map(runner => "\"{runner.name}\"")
+  written = packs.map(pack => {
+    (runners, pacer) = (@runners(pack).map(id => names[id]).join(","), names[@ranked[pack.pacer]])
+    "\{\"runners\": [{runners}], \"pacer\": {pacer}, \"until\": \"{pack.until} m\"}"
+  })
+
+  entered = meet.read(@text.replace(`"Own pace"`, "\"Model\", \"packs\": [{written.join(",")}]"))
+  var tally = ModelRaces { standings: [], days_empty: Map() }
+  for number in 1..=races {
+    race = results.run_plans(entered, @seed, number)[0]
+    tally.standings.push(race.standings[entered.our_team] else panic("the team is complete"))
+    for id in entered.our_runners() {
+      tally.days_empty.get_or_insert(id, 0) += Int(race.outcome.traces[id].empty_at is not none)
+    }
+  }
+
+  tally
+}
+
+fn ModelSearch.best(
+  self,
+  chosen: [ModelPack],
+  packs: [ModelPack],
+  races: Int,
+  count: Int,
+) -> List<ModelPack> {
+  alone = @race([], races)
+  var safe = List<(Int, ModelPack)>()
+  for pack in packs {
+    tally = @race(chosen + [pack], races)
+    if tally.days_empty.all((id, days) => days <= alone.days_empty[id] + races * @risk / 100) {
+      safe.push((tally.standings.sum(standing => standing.score), pack))
+    }
+  }
+
+  safe.sort_by(((total, pack)) => (total, (pack.until, pack.size, pack.first, pack.pacer)))
+  safe.first_items(count).map(((_, pack)) => pack)
+}
+
+fn ModelSearch.choose(self) -> List<ModelPack> {
+  var open = List<ModelPack>(), chosen = List<ModelPack>()
+  for first in 0..@ranked.size {
+    for last in first + 1..@ranked.size {
+      for pacer in first..=last {
+        for until in [600, 300] {
+          open.push(ModelPack { until, size: last - first + 1, first, pacer })
+        }
+      }
+    }
+  }
+
+  while @best(chosen, @best(chosen, open, 20, 10), 100, 1) is [winner] {
+    change =
+      comparison.difference(@race(chosen + [winner], 100).standings, @race(chosen, 100).standings)
+    if change.mean > 0.0 or not change.is_beyond_chance() { break }
+    chosen.push(winner)
+    open.retain(pack => @runners(pack).all(id => not @runners(winner).has(id)))
+  }
+
+  chosen
+}
+
+// Our runners have the same reserve, so pace ranks them.
+fn expect_model_agrees(paces: [Int], scorers: Int, displacers: Int, seed: Int, risk: Risk) {
+  text = short_meet(paces, scorers, displacers)
+  entered = meet.read(text)
+  ours = entered.our_runners()
+  ranked = ours.sorted_by(id => (paces[id - ours[0]], id)).first_items(scorers + displacers)
+  model = ModelSearch { text, ranked, seed: seed + 1, risk }
+  expected = model.choose()
+  expect choose_packs(entered, seed, risk)
+      .map(pack => (pack.runners, pack.pacer, Int(pack.until.millimeters)))
+    == expected.map(pack => (copy model.runners(pack), ranked[pack.pacer], pack.until * 1000))
+}
+
+test "the search agrees with the slow one, on teams with twins, gaps and spare runners" {
+  set_time_limit(120s)
+  var rng = random.new(each(0..20))
+  paces = List.filled_by(rng.between(2, 6), _ => [200, 228, 232, 240, 264, 268, 320][rng.below(7)])
+  scorers = rng.between(2, paces.size)
+  expect_model_agrees(
+    paces,
+    scorers,
+    rng.below(3),
+    rng.between(-2, 9),
+    [0, 5, 10, 100][rng.below(4)],
+  )
+}
+
+test "the search agrees with the slow one, where a fine point of the rules decides the plan" {
+  set_time_limit(120s)
+  (paces, scorers, displacers, seed, risk) = each(
+    ([256, 264, 264, 268, 280][..], 2, 1, 15, 2),  // finalists tie, after unequal heats
+    ([220, 232, 240, 240, 280][..], 3, 2, 44, 0),  // an eleventh finalist would have won
+    ([220, 240, 240, 280][..], 2, 1, 20, 2),  // a race more or less in either step would change it
+    ([220, 220, 264, 268, 280][..], 3, 1, 15, 2),  // safety is judged against no packs at all
+  )
+
+  expect_model_agrees(paces, scorers, displacers, seed, risk)
 }
