@@ -1,6 +1,5 @@
 // Searches for a plan, by adding one pack at a time for as long as that safely lowers the score.
 
-import parallel
 import ./candidates { Candidate }
 import ./comparison
 import ./meet { Meet }
@@ -30,6 +29,14 @@ fn try_packs(meet: Meet, packs: [Candidate], seed: Int, races: Int) -> Showing {
   }
 }
 
+spec fn Showing.points(self) -> Int { @standings.sum(standing => standing.score) }
+
+spec fn Showing.is_within(self, unpacked: Showing, more_days: Int) -> Bool {
+  every at, days in @days_empty {
+    at < unpacked.days_empty.size and days <= unpacked.days_empty[at] + more_days
+  }
+}
+
 fn Showing.total(self) -> Int { @standings.sum(standing => standing.score) }
 
 fn Showing.is_safe(self, unpacked: Showing, risk: Risk, races: Int) -> Bool {
@@ -54,17 +61,38 @@ fn rank_safe(
   races: Int,
   risk: Risk,
 ) -> List<Int> {
+  claim every at in result {
+    0 <= at < entrants.size
+      and try_packs(meet, chosen + [entrants[at]], seed, races)
+        .is_within(try_packs(meet, [], seed, races), risk * races / 100)
+  }
+
   unpacked = try_packs(meet, [], seed, races)
-  showings = parallel.map(entrants, entrant => try_packs(meet, chosen + [entrant], seed, races))
+  showings = entrants.map(entrant => try_packs(meet, chosen + [entrant], seed, races))
   List
     .filled_by(entrants.size, at => at)
     .filter(at => showings[at].is_safe(unpacked, risk, races))
     .sorted_by(at => showings[at].total())
 }
 
+spec fn are_apart(packs: [Candidate], other: Candidate) -> Bool {
+  every pack in packs {
+    every id in pack.runners { not other.runners.has(id) }
+  }
+}
+
 // Runs one round, and returns the pack to add, if any is worth it.
 fn next_pack(meet: Meet, chosen: [Candidate], seed: Int, risk: Risk) -> Candidate? {
+  claim if result is some(pack) {
+    try_packs(meet, chosen + [pack], seed, 100).is_within(try_packs(meet, [], seed, 100), risk)
+      and try_packs(meet, chosen + [pack], seed, 100).points()
+        < try_packs(meet, chosen, seed, 100).points()
+  }
+
+  claim if result is some(pack) { are_apart(chosen, pack) }
+
   open = candidates.list(meet).filter(candidate => not chosen.any(pack => pack.overlaps(candidate)))
+  prove every candidate in open { are_apart(chosen, candidate) }
   if open.is_empty() { return none }
   heat = rank_safe(meet, chosen, open, seed, heat_races, risk)
 
@@ -77,6 +105,18 @@ fn next_pack(meet: Meet, chosen: [Candidate], seed: Int, risk: Risk) -> Candidat
 
 // Returns the packs in the order that they were chosen. `seed` is the report's.
 pub fn choose_packs(meet: Meet, seed: Int, risk: Risk) -> List<Candidate> {
+  // Over the 100 search races, they're safe for every runner, and score no worse than no packs.
+  claim try_packs(meet, result, next_seed(seed), 100)
+    .is_within(try_packs(meet, [], next_seed(seed), 100), risk)
+  claim try_packs(meet, result, next_seed(seed), 100).points()
+    <= try_packs(meet, [], next_seed(seed), 100).points()
+
+  // Nobody is in two of them.
+  claim every at, pack in result { are_apart(result[..at], pack) }
+
+  // No race of the search is from the report's seed.
+  claim before comparison.run(_, searched, _) { searched != seed }
+
   var chosen = List<Candidate>()
   while next_pack(meet, chosen, next_seed(seed), risk) is some(pack) { chosen.push(pack) }
   chosen

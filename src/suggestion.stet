@@ -40,6 +40,10 @@ fn present(meet: Meet, chosen: [Candidate], seed: Int, races: Int) -> Text {
 }
 
 pub fn suggest(meet: Meet, seed: Int, races: Int, risk: Risk) -> Text {
+  // The search keeps off the days of the seed that it's given, and those are the ones reported on.
+  claim before search.choose_packs(_, avoided, allowed) { avoided == seed and allowed == risk }
+  claim before report.compare(_, reported, count) { reported == seed and count == races }
+
   if meet.our_runners().size < meet.rules.scorers {
     return "{meet.teams[meet.our_team]} is incomplete, so there is no plan to suggest.\n"
   }
