@@ -77,3 +77,10 @@ test "a plan with more packs isn't the same, so no packs are just a plan without
     == "The search chose a plan that you already have: Own pace.\n\n"
       + report.compare(meet.read(small_meet), 1, 2)
 }
+
+test "a plan can be pasted whatever name the file accepts for a runner" (name: Text) {
+  text = small_meet_with(`"Bea"`, json.quote("Bea{name}"))
+  entered = meet.read(text) catch _ { return }
+  output = present(entered, [candidates.list(entered)[1]], 1, 1)
+  expect_same_when_pasted(text, last_plan, output, 1, 1)
+}

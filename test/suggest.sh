@@ -1,0 +1,14 @@
+#!/bin/sh
+# Has the built program, $PROGRAM, suggest a plan for the example meet, and pastes it in.
+set -eu
+meet="$(dirname "$0")/../examples/invitational.json"
+
+# It finds the plan that the coach found by hand, and not the one that empties Gwen.
+"$PROGRAM" suggest "$meet" --races 100 > suggested
+sed -n 2p suggested > plan
+echo '{"name": "Suggested", "packs": [{"runners": ["Ada", "Bea", "Cleo", "Dara", "Esme", "Faye"], "pacer": "Faye", "until": "1 mi"}]}' | diff - plan
+
+# With that line pasted after the last plan, compare prints the rest.
+sed "/Chase Ada/s/\$/, $(cat plan)/" "$meet" > pasted.json
+"$PROGRAM" compare pasted.json --races 100 > compared
+sed 1,3d suggested | diff - compared
