@@ -1,11 +1,9 @@
 # Notes
 
 ## Open questions
-- Should the order in which a pack lists its runners matter? If its two fastest are exactly equal, the
-  one who's listed first takes the wind. `suggest` calls my plan the same as its own however it's
-  ordered, as I asked, so in that one case the plan that it names races a little differently from the
-  one that it tried, and rule 13 was checked with the other runner in front. Giving the lead by file
-  order would settle it, but would change what `compare` and `race` answer.
+- What should `compare` show for a plan that rests so many that we can't score? I didn't call it a
+  mistake, so it's raced and gets its splits. By rule 2 it has no score, so its row says "incomplete",
+  and it's never called best. If it's the first plan, the others are set against the first that scores.
 
 ## Rules that must always hold
 1. A team's score is exactly the sum of its scorers' places, under the rules that I supplied.
@@ -29,6 +27,9 @@
     packs, by more than `--risk` percent of the races.
 14. No day that picks a suggested plan is a day that reports on it.
 15. The meet file is never changed.
+16. Under a plan that rests her, a runner takes no place, shelters nobody and blocks nobody.
+17. Everyone else starts and finishes, exactly once.
+18. Reordering a pack's runners changes no answer.
 
 ## Other rules that a user would notice
 - The meet file supplies the scoring and tiebreak rules, and has to state them.
@@ -55,12 +56,19 @@
 - A pack goes at its pacer's own pace, with its strongest runner a stride ahead. Members change pace
   by up to a tenth to keep their places, but don't wait where the pack can't fit abreast. Any but the
   pacer who empties her reserve leaves the pack for good.
+- Of two who are exactly equal, the one who's earlier in the team's list counts as the faster, both
+  for taking the wind and for the default pacer.
 - A pack stays with a pacer who has run out, and jogs with her.
-- Everyone finishes, so a team is incomplete only if it enters too few. If ours is, it still gets splits.
+- Naming a rested runner as a pack's pacer is a mistake, like listing her in it. `"runners": []` is a
+  pack of nobody, and is refused.
+- Everyone who starts finishes, so a team is incomplete only if it enters too few, or a plan rests too
+  many. If ours is, it still gets splits. A plan may even rest everyone.
+- If just one of several plans has a team score, the verdict says only that.
 - There are no dead heats. Of two who finish in the same millisecond, the one who was ahead wins, and
   the order off the start line is part of the seeded day.
 - Teams that no tiebreak separates share a place, and a shared first place counts as a win.
 - Days are dealt to runners in the file's order, so adding or moving a runner deals them afresh.
+  Resting one doesn't: the others keep their days, and their order off the start line.
 - "Usually" is the range of the middle 80% of scores. The best two plans are too close to call if
   their day-by-day difference is within two standard errors.
 - `suggest` ranks our runners as for a default pacer, by their usual time over the course's length on
@@ -75,5 +83,6 @@
   as in the splits table's heading, or as the profile spells the finish. Its name is the first free one
   of "Suggested", "Suggested 2" and so on.
 - If my plans already have the chosen runners, pacers and ends, however written or ordered, the first
-  such plan is named and nothing is added. Ends are the same if they're equal to the millimeter.
-- If our team is incomplete, `suggest` says only that, and exits with 0.
+  such plan that rests nobody is named and nothing is added. Ends are the same if they're equal to the
+  millimeter.
+- If our whole team is too few to score, `suggest` says only that, and exits with 0.
