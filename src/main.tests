@@ -345,3 +345,37 @@ test "suggest points out a mistake in a plan, even if the team is incomplete" wi
     expect run_command("suggest meet.json") == refusal(`plan "Pair" names Zoe, who isn't in North`)
   })
 }
+
+// The JSON for runners with these names and times for 5 km.
+fn named(runners: [(Str, Str)]) -> Text {
+  runners
+    .map(((name, time)) => "\{\"name\": \"{name}\", \"trials\": [\"5 km in {time}\"]}")
+    .join(", ")
+}
+
+// North against three of South, with no variation.
+fn steady_dual(north: Str, plans: Str) -> Text {
+  out_and_back("""
+    "wind": \{"speed": "12 mph", "from": "N"},
+    "variation": \{"speed_percent": 0, "reserve_percent": 0},
+    "scoring": \{"scorers": 2, "displacers": 1, "tiebreaks": ["next_runner"]},
+    "plans": [{plans}],
+    "teams": [
+      \{"name": "North", "runners": [{north}]},
+      {anonymous_team("South", ["19:55", "20:32", "21:10"])}
+    ]
+    """)
+}
+
+const twins_sheet: Str = embed "../test/twins_race.txt"
+
+test "a pack with twins in it races the same when it's listed backward" with scenarios {
+  plans = """
+    \{"name": "Listed", "packs": [\{"runners": ["Ada", "Bea", "Cleo"], "until": "1 mi"}]},
+    \{"name": "Backward", "packs": [\{"runners": ["Cleo", "Bea", "Ada"], "until": "1 mi"}]}
+    """
+  north = named([("Ada", "20:10"), ("Bea", "20:10"), ("Cleo", "20:45")])
+  with_meet(steady_dual(north, plans), () => {
+    expect run_command("race meet.json") == CommandResult { stdout: twins_sheet }
+  })
+}

@@ -59,7 +59,18 @@ test "a pack is the whole team at its slowest runner's pace, unless the plan say
     `{"runners": ["cleo", "Bea"], "pacer": "Bea", "until": "2 km"}`,
   )
   expect read(chosen).plans[1].packs
-    == [Pack { members: [5, 4], pacer: 4, strongest: 4, until: 2_000_000 }]
+    == [Pack { members: [4, 5], pacer: 4, strongest: 4, until: 2_000_000 }]
+}
+
+test "of equals, the earlier in the team takes the wind and the later paces, however they're listed" {
+  var names: List<Text> = [`"Ada"`, `"Bea"`, `"Cleo"`]
+  names.swap(0, each(0..3))
+  names.swap(1, each(1..3))
+  triplets = small_meet_with(`"1600 m in 5:40", "5 km in 19:30"`, `"5 km in 20:30"`)
+    .replace("22:00", "20:30")
+    .replace(whole_team_pack, "\{\"runners\": [{names.join(", ")}], \"until\": \"1 km\"}")
+  expect read(triplets).plans[1].packs
+    == [Pack { members: [3, 4, 5], pacer: 5, strongest: 3, until: 1_000_000 }]
 }
 
 test "every plan and every pack is read, in order" {

@@ -4,7 +4,7 @@
 import ./body { Fitness }
 import ./traffic { Narrow, stride }
 
-// `until` is the position at which the pack breaks up.
+// `members` are in the team's order, and `until` is the position at which the pack breaks up.
 pub data Pack { members: List<Int>, pacer: Int, strongest: Int, until: Int }
 
 // A runner who is in none of the packs runs at her own pace.
@@ -12,14 +12,15 @@ pub data Plan { name: Text, packs: List<Pack> = [] }
 
 // Unless the coach chooses a pacer it's the slowest, since only her pace is one that all can hold.
 pub fn Pack.new(
-  members: [Int],
+  runners: [Int],
   pacer: Int?,
   until: Int,
   usual: [Fitness],
   course_length: Int,
 ) -> Pack {
-  require members.size > 0
+  require runners.size > 0
 
+  members = runners.sorted()
   ranked = fastest_first(members, usual, course_length)
   Pack { members, pacer: pacer else ranked[members.size - 1], strongest: ranked[0], until }
 }
@@ -33,14 +34,9 @@ fn flat_time(runner: Fitness, length: Int) -> F64 {
   F64(length - runner.capacity) / F64(runner.sustainable)
 }
 
-fn Pack.is_same_as(self, other: Pack) -> Bool {
-  @members.sorted() == other.members.sorted() and @pacer == other.pacer and @until == other.until
-}
-
 // Whether they have the same runners, pacers and ends, in any order. No plan has a pack twice.
 pub fn Plan.has_same_packs(self, other: Plan) -> Bool {
-  @packs.size == other.packs.size
-    and @packs.all(pack => other.packs.any(theirs => pack.is_same_as(theirs)))
+  @packs.size == other.packs.size and @packs.all(pack => other.packs.has(pack))
 }
 
 const seconds_to_close_gap = 5
