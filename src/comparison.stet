@@ -55,7 +55,9 @@ fn PlanTotals.add(edit self, race: Results, our_team: Int) {
 }
 
 spec fn PlanTotals.covers(self, meet: Meet, seed: Int, plan: Int, races: Int) -> Bool {
-  @standings.size == (if meet.has_enough(meet.our_team) { races } else { 0 })
+  0 <= plan < meet.plans.size
+    and @standings.size
+      == (if meet.has_enough(meet.our_team, meet.plans[plan]) { races } else { 0 })
     and every nth, standing in @standings {
       if results.run_plans(meet, seed, nth + 1) returns day {
         day.get(plan)?.standings.get(meet.our_team) == some(some(standing))
@@ -75,8 +77,8 @@ const batch_size = 64
 pub fn run(meet: Meet, seed: Int, races: Int) -> List<PlanTotals> {
   require races >= 0
   claim result.size == meet.plans.size
-  claim every plan in result {
-    plan.standings.size == if meet.has_enough(meet.our_team) { races } else { 0 }
+  claim every at, plan in result {
+    plan.standings.size == if meet.has_enough(meet.our_team, meet.plans[at]) { races } else { 0 }
   }
 
   // Each plan's nth standing comes from race n, so plans are compared on the same days.

@@ -54,8 +54,9 @@ pub data Meet {
   plans: List<Plan> = [],
 } where runners.size == setup.usual.size
 
-pub spec fn Meet.has_enough(self, team: Int) -> Bool {
-  @runners.count(runner => runner.team == team) >= @rules.scorers
+// Whether a team starts enough runners to score under this plan.
+pub spec fn Meet.has_enough(self, team: Int, plan: Plan) -> Bool {
+  plan.starters(@runners.size).count(id => @runners[id].team == team) >= @rules.scorers
 }
 
 pub fn Meet.our_runners(self) -> List<Int> {

@@ -7,8 +7,13 @@ import ./traffic { Narrow, stride }
 // `members` are in the team's order, and `until` is the position at which the pack breaks up.
 pub data Pack { members: List<Int>, pacer: Int, strongest: Int, until: Int }
 
-// A runner who is in none of the packs runs at her own pace.
-pub data Plan { name: Text, packs: List<Pack> = [] }
+// `rests` are those who don't start, in the team's order. Anyone else who is in none of the packs
+// runs at her own pace.
+pub data Plan { name: Text, packs: List<Pack> = [], rests: List<Int> = [] }
+
+pub spec fn Plan.starters(self, runners: Int) -> [Int] {
+  range_list(0, runners).filter(id => not @rests.has(id))
+}
 
 // Unless the coach chooses a pacer it's the slowest, since only her pace is one that all can hold.
 pub fn Pack.new(

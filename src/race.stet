@@ -59,7 +59,8 @@ fn Trace.record(edit self, runner: Body, seconds: Int, setup: Setup) {
   if @empty_at is none and runner.is_empty and to_go > final_sprint { @empty_at = runner.position }
 }
 
-// `history` is the race as it stood at each second. It's only for the claims, and is never built.
+// A rested runner's trace is empty. `history` is the race as it stood at each second. It's only for
+// the claims, and is never built.
 pub data Outcome { finish_order: List<Int>, traces: List<Trace>, history: ProofOnly<List<Race>> }
 
 pub type Race {
@@ -70,17 +71,18 @@ pub type Race {
   seconds: Int = 0,
 }
 
-fn Race.new(day: Day) -> Race {
+// Only those in `running` ever move, give shelter or get in the way, so a rested runner does none.
+fn Race.new(day: Day, rests: [Int] = []) -> Race {
   Race {
     bodies: day.fitness.map(fitness => Body(fitness)),
     traces: List.filled(day.fitness.size, Trace {}),
-    running: day.start_order,
+    running: day.start_order.filter(id => not rests.has(id)),
   }
 }
 
 type Stride { is_sheltered: Bool, wanted: Int }
 
-// Everyone decides before anyone moves. A runner who has finished has no stride.
+// Everyone decides before anyone moves. A runner who isn't on the course has no stride.
 fn Race.choose_strides(self, setup: Setup) -> List<Stride?> {
   var strides = List<Stride?>.filled(@bodies.size, none)
   is_tucked_in = traffic.sheltered(@running.map(id => @bodies[id].position))
@@ -117,9 +119,7 @@ fn Race.move(edit self, setup: Setup, strides: [Stride?]) {
   var ahead = List<Int>()
   spec before = self
   for rank, id in @running {
-    invariant every other in @finished {
-      @traces[other] == before.traces[other] and @bodies[other] == before.bodies[other]
-    }
+    invariant leaves_others_alone(before, self)
 
     invariant every done in 0..rank { has_run(before, self, setup, @running[done]) }
     invariant every next in rank..@running.size {
@@ -148,6 +148,7 @@ fn Race.move(edit self, setup: Setup, strides: [Stride?]) {
 fn Race.step(edit self, setup: Setup, plan: Plan) {
   proved require @is_sound(setup)
   claim @is_sound(setup) and is_fair_second(old self, self, setup)
+  claim is_permutation(@finished + @running, old @finished + old @running)
   claim every id, runner in @bodies { runner.fitness == (old @bodies)[id].fitness }
 
   spec before = self
@@ -215,14 +216,16 @@ spec fn is_fair_second(before: Race, after: Race, setup: Setup) -> Bool {
 
 spec fn Race.position(self, id: Int) -> Int { @bodies.get(id)?.position else 0 }
 
-// Those who haven't reached the line are the ones still running, and they're listed leader first.
-spec fn Race.is_in_order(self, setup: Setup) -> Bool {
-  (every id, runner in @bodies { @running.has(id) == (runner.position < setup.course.length) })
-    and @running.sorted((a, b) => @position(a) > @position(b))
+// Those who are running are just the ones who aren't rested and haven't reached the line, and
+// they're listed leader first.
+spec fn Race.is_in_order(self, setup: Setup, plan: Plan) -> Bool {
+  (every id, runner in @bodies {
+    @running.has(id) == (not plan.rests.has(id) and runner.position < setup.course.length)
+  }) and @running.sorted((a, b) => @position(a) > @position(b))
 }
 
-spec fn Race.is_start_of(self, day: Day) -> Bool {
-  @running == day.start_order and every runner in @bodies {
+spec fn Race.is_start_of(self, day: Day, plan: Plan) -> Bool {
+  @running == day.start_order.filter(id => not plan.rests.has(id)) and every runner in @bodies {
     runner.position == 0 and runner.reserve == runner.fitness.capacity and not runner.is_spent
   }
 }
@@ -232,38 +235,43 @@ spec fn Race.is_on_day(self, day: Day) -> Bool {
     and every id, runner in @bodies { runner.fitness == day.fitness[id] }
 }
 
-// They lined up fresh in this day's order, and each had this day's fitness all the way.
-pub spec fn Outcome.was_run_on(self, day: Day) -> Bool {
+// The starters lined up fresh in this day's order, and each had this day's fitness all the way.
+pub spec fn Outcome.was_run_on(self, day: Day, plan: Plan) -> Bool {
   @history.first() is some(start)
-    and start.is_start_of(day)
+    and start.is_start_of(day, plan)
     and every now in @history { now.is_on_day(day) }
 }
 
 pub fn run(setup: Setup, plan: Plan, day: Day) -> Outcome {
   proved require day.has_everyone(setup.usual.size)
 
-  // Every runner finishes exactly once, with a reading at each mark, and in order of time.
-  claim is_permutation(result.finish_order, range_list(0, setup.usual.size))
-  claim result.traces.size == setup.usual.size
-    and every trace in result.traces { trace.readings.size == setup.marks.size }
+  // Every starter finishes exactly once, with a reading at each mark, and in order of time.
+  claim is_permutation(result.finish_order, plan.starters(setup.usual.size))
+  claim result.traces.size == setup.usual.size and every id, trace in result.traces {
+    plan.rests.has(id) or trace.readings.size == setup.marks.size
+  }
+
   claim is_in_time_order(result.finish_order, result.traces)
 
   // The history leads from this day's start line to this result, and its every second is fair.
-  claim result.was_run_on(day)
+  claim result.was_run_on(day, plan)
   claim result.history.last() is some(end)
     and end.running.is_empty()
     and (end.finished, end.traces) == (result.finish_order, result.traces)
-  claim every now in result.history { now.is_in_order(setup) }
+  claim every now in result.history { now.is_in_order(setup, plan) }
   claim every at in 1..result.history.size {
     is_fair_second(result.history[at - 1], result.history[at], setup)
   }
 
-  var race = Race(day)
+  var race = Race(day, plan.rests)
   spec var history: List<Race> = [race]
   proof starts_sound(race, setup)
   while not race.running.is_empty() {
     invariant race.is_sound(setup) and race.is_on_day(day)
-    invariant history.size > 0 and history[0].is_start_of(day) and history[history.size - 1] == race
+    invariant is_permutation(race.finished + race.running, plan.starters(setup.usual.size))
+    invariant history.size > 0
+      and history[0].is_start_of(day, plan)
+      and history[history.size - 1] == race
 
     // Each step adds one fair second to the history.
     invariant every at in 1..history.size { is_fair_second(history[at - 1], history[at], setup) }

@@ -352,3 +352,55 @@ test "the same rules hold on rough ground" (
   setup = setup_for(rough([first] + rest + [(12_000, 0)]), entries.map(entry => entry.fitness()))
   check_race(setup, together(setup, 12, if first_sets_pace { 0 } else { none }), usual_day(setup))
 }
+
+test "a rested runner neither blocks a faster one in single file, nor shelters a slower one" {
+  (rested, other, narrows) = each(
+    (holding(3500), holding(4500), [narrow(0, 1000, 1)][..]),
+    (holding(4000), holding(3900), [narrow(0, 1, 2)][..]),
+  )
+
+  wind = wind_from(:n, 5)
+  alone = usual_race(setup_for(flat(1000), [other], narrows, wind)).traces[0]
+  both = setup_for(flat(1000), [rested, other], narrows, wind)
+  expect usual_race(both).traces[1] != alone
+  outcome = usual_race(both, Plan { name: "rest", rests: [0] })
+  expect outcome.finish_order == [1] and outcome.traces == [Trace {}, alone]
+}
+
+// Numbers a pack's runners as `ids` does.
+fn renumbered(pack: Pack, ids: [Int]) -> Pack {
+  Pack {
+    members: pack.members.map(at => ids[at]),
+    pacer: ids[pack.pacer],
+    strongest: ids[pack.strongest],
+    until: pack.until,
+  }
+}
+
+test "a race with rests is the race that the others would have that day in a field of their own" (
+  ground: Ground,
+  entries: Entries,
+  resting: u16,
+  packs: Packs,
+  seed: Int,
+) {
+  setup = ground.setup(entries)
+  day = days.draw(setup.usual, wild_days, seed, 1)
+  rests = usual_day(setup).start_order.filter(id => ((resting >> id) & 1) == 1)
+  others = usual_day(setup).start_order.filter(id => not rests.has(id))
+
+  smaller = Setup { ..setup, usual: others.map(id => setup.usual[id]) }
+  plan = dealt(smaller, packs)
+  expected = run(smaller, plan, Day {
+    fitness: others.map(id => day.fitness[id]),
+    start_order: day.start_order.filter_map(id => others.find(id)),
+  })
+
+  outcome = run(
+    setup,
+    Plan { name: "rests", packs: plan.packs.map(pack => renumbered(pack, others)), rests },
+    day,
+  )
+  expect outcome.finish_order == expected.finish_order.map(at => others[at])
+  expect others.map(id => outcome.traces[id]) == expected.traces
+}

@@ -23,13 +23,15 @@ fn teams_in_order(meet: Meet, outcome: Outcome) -> List<Int> {
 
 fn run_plan(meet: Meet, plan: Plan, day: Day) -> Results {
   proved require day.has_everyone(meet.runners.size)
-  claim result.standings.size == meet.teams.size
-    and every team, standing in result.standings { (standing is not none) == meet.has_enough(team) }
+  claim result.standings.size == meet.teams.size and every team, standing in result.standings {
+    (standing is not none) == meet.has_enough(team, plan)
+  }
 
   outcome = race.run(meet.setup, plan, day)
   order = teams_in_order(meet, outcome)
   prove every team in 0..meet.teams.size {
-    order.count(other => other == team) == meet.runners.count(runner => runner.team == team)
+    order.count(other => other == team)
+      == plan.starters(meet.runners.size).count(id => meet.runners[id].team == team)
   }
 
   Results { outcome, standings: standings.rank(order, meet.teams.size, meet.rules) }
@@ -41,20 +43,20 @@ pub fn run_plans(meet: Meet, seed: Int, race_number: Int) -> List<Results> {
 
   // Every plan is raced on one day, which the plans have no part in drawing.
   spec today = days.draw(meet.setup.usual, meet.variation, seed, race_number)
-  claim every results in result { results.outcome.was_run_on(today) }
+  claim every at, plan in meet.plans { result[at].outcome.was_run_on(today, plan) }
   claim every at, plan in meet.plans {
     identical(result[at].outcome, race.run(meet.setup, plan, today))
   }
 
-  // It's scored by the meet's rules, and a team scores if and only if it entered enough runners.
+  // It's scored by the meet's rules, and a team scores if and only if it starts enough runners.
   claim every results in result {
     results.standings
       == standings.rank(teams_in_order(meet, results.outcome), meet.teams.size, meet.rules)
   }
 
-  claim every results in result {
-    results.standings.size == meet.teams.size and every team, standing in results.standings {
-      (standing is not none) == meet.has_enough(team)
+  claim every at, plan in meet.plans {
+    result[at].standings.size == meet.teams.size and every team, standing in result[at].standings {
+      (standing is not none) == meet.has_enough(team, plan)
     }
   }
 

@@ -35,3 +35,15 @@ test "a runner whom no plan touches has the same day under each" (seed: Int, rac
   expect apart.outcome.traces[6] == packed.outcome.traces[6]
   expect apart.outcome.traces[3] != packed.outcome.traces[3]
 }
+
+test "a rested runner is off the sheet, and a team that rests too many has no score" {
+  entered = meet.read(small_meet)
+  rests: List<Int> = each([3], [3, 5], [3, 4, 5])
+  resting = Meet { ..entered, plans: [Plan { name: "Rest", rests }] }
+  text = sheet(resting, 1, 1)
+  for id in entered.our_runners() {
+    expect text.count(entered.runners[id].name) == Int(not rests.has(id))
+  }
+
+  expect (run_plans(resting, 1, 1)[0].standings[entered.our_team] is none) == (rests.size > 1)
+}

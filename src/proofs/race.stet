@@ -5,7 +5,7 @@ part of race
 // What's true between steps.
 spec fn Race.is_sound(self, setup: Setup) -> Bool {
   @traces.size == @bodies.size
-    and is_permutation(@finished + @running, range_list(0, @bodies.size))
+    and (@finished + @running).all_distinct(id => id)
     and is_in_time_order(@finished, @traces)
     and @running.sorted((a, b) => @position(a) > @position(b))
     and (every id in @finished {
@@ -51,16 +51,22 @@ spec fn keeps_file(before: Race, moved: Race, setup: Setup, rank: Int) -> Bool {
   }
 }
 
+// Nothing happens to anyone who has finished, or who never started.
+spec fn leaves_others_alone(before: Race, moved: Race) -> Bool {
+  every id in 0..before.bodies.size {
+    before.running.has(id)
+      or (moved.traces.get(id) == before.traces.get(id)
+        and moved.bodies.get(id) == before.bodies.get(id))
+  }
+}
+
 // The first half of a step, in which the runners move but keep their order.
 spec fn has_moved(before: Race, moved: Race, setup: Setup) -> Bool {
   (moved.running, moved.finished, moved.seconds)
       == (before.running, before.finished, before.seconds)
     and moved.bodies.size == before.bodies.size
     and moved.traces.size == before.traces.size
-    and (every id in before.finished {
-      moved.traces.get(id) == before.traces.get(id)
-        and moved.bodies.get(id) == before.bodies.get(id)
-    })
+    and leaves_others_alone(before, moved)
     and (every id in before.running { has_run(before, moved, setup, id) })
     and every rank in 0..before.running.size { keeps_file(before, moved, setup, rank) }
 }
@@ -92,7 +98,8 @@ spec fn is_stably_sorted(sorted: [Int], original: [Int], key: fn(Int) -> Int) ->
 
 proof fn starts_sound(race: Race, setup: Setup) {
   require race.finished.size == 0, race.traces.size == race.bodies.size
-  require is_permutation(race.running, range_list(0, race.bodies.size))
+  require race.running.all_distinct(id => id)
+  require every id in race.running { 0 <= id < race.bodies.size }
   require every runner in race.bodies { runner.position == 0 }
   require every trace in race.traces { trace.readings.size == 0 }
   claim race.is_sound(setup)
@@ -104,8 +111,6 @@ proof fn each_once(race: Race, setup: Setup) {
   claim every a in race.finished {
     every b in race.running { a != b }
   }
-
-  claim every id in 0..race.bodies.size { race.finished.has(id) or race.running.has(id) }
 }
 
 proof fn stays_sound(before: Race, moved: Race, after: Race, setup: Setup) {
@@ -113,6 +118,7 @@ proof fn stays_sound(before: Race, moved: Race, after: Race, setup: Setup) {
     has_moved(before, moved, setup),
     is_sorted_out(moved, after, setup)
   claim after.is_sound(setup)
+  claim is_permutation(after.finished + after.running, before.finished + before.running)
 
   spec crossed = after.finished[moved.finished.size..]
   prove after.finished == before.finished + crossed
