@@ -2,6 +2,7 @@
 
 import parallel
 import ./meet { Meet }
+import ./packs { Plan }
 import ./race { Trace }
 import ./results { Results }
 import ./standings { Standing }
@@ -36,20 +37,22 @@ fn RunnerTotals.add(edit self, trace: Trace, finish: Int) {
 }
 
 // `standings` has the team's standing in each race, in order. It's empty if the team is incomplete.
+// `runners` has those of ours who start.
 pub data PlanTotals { standings: List<Standing>, runners: List<RunnerTotals> }
 
-fn PlanTotals.new(meet: Meet) -> PlanTotals {
+fn PlanTotals.new(meet: Meet, plan: Plan) -> PlanTotals {
   zeros = List.filled(meet.setup.marks.size, 0)
   PlanTotals {
     standings: [],
-    runners: meet.our_runners().map(id => RunnerTotals { id, times: zeros, reserves: zeros }),
+    runners: meet.our_starters(plan.rests)
+      .map(id => RunnerTotals { id, times: zeros, reserves: zeros }),
   }
 }
 
 fn PlanTotals.add(edit self, race: Results, our_team: Int) {
   if race.standings[our_team] is some(standing) { @standings.push(standing) }
   for edit runner in @runners {
-    ahead = race.outcome.finish_order.find(runner.id) else panic("everyone finishes")
+    ahead = race.outcome.finish_order.find(runner.id) else panic("every starter finishes")
     runner.add(race.outcome.traces[runner.id], ahead + 1)
   }
 }
@@ -88,7 +91,7 @@ pub fn run(meet: Meet, seed: Int, races: Int) -> List<PlanTotals> {
     }
   }
 
-  var totals = List.filled(meet.plans.size, PlanTotals(meet))
+  var totals = meet.plans.map(plan => PlanTotals(meet, plan))
   for done in 0..races by batch_size {
     invariant is_tallied(totals, meet, seed, done)
 

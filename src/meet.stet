@@ -63,6 +63,10 @@ pub fn Meet.our_runners(self) -> List<Int> {
   List.filled_by(@runners.size, id => id).filter(id => @runners[id].team == @our_team)
 }
 
+pub fn Meet.our_starters(self, rests: [Int]) -> List<Int> {
+  @our_runners().filter(id => not rests.has(id))
+}
+
 // Which of a runner's readings is the one at this split or chart mark.
 pub fn Meet.reading_at(self, position: Int) -> Int {
   @setup.marks.find(position) else panic("a reading was asked for there")

@@ -5,6 +5,7 @@ import ./chart
 import ./comparison { PlanTotals }
 import ./figures { average, percent }
 import ./meet { Meet }
+import ./packs { Plan }
 import ./splits
 import ./units { meter }
 
@@ -106,13 +107,22 @@ fn score_sections(meet: Meet, totals: [PlanTotals], races: Int) -> List<Text> {
   ]
 }
 
+fn resting_line(meet: Meet, plan: Plan) -> Text {
+  if plan.rests.is_empty() { return "" }
+  "Resting: {plan.rests.map(id => meet.runners[id].name).join(", ")}\n"
+}
+
 pub fn compare(meet: Meet, seed: Int, races: Int) -> Text {
   totals = comparison.run(meet, seed, races)
   var sections: List<Text> = [heading(meet, seed, races), fitness_table(meet)]
   sections.append(score_sections(meet, totals, races))
   sections.push(splits.legend)
   for at, plan in totals {
-    sections.push("Target splits: {meet.plans[at].name}\n" + splits.table_for(meet, plan, races))
+    sections.push(
+      "Target splits: {meet.plans[at].name}\n"
+        + splits.table_for(meet, plan, races)
+        + resting_line(meet, meet.plans[at])
+    )
   }
 
   sections.push(chart.draw(meet, totals, races))

@@ -87,3 +87,23 @@ test "a course that's shorter than one step gives a report" {
     """
   expect compare(meet.read(text), 1, 1).contains("Add a second plan")
 }
+
+// The small meet, with plans called A, B and so on that rest these runners. Ours are 3, 4 and 5.
+fn resting(plans: [[Int]]) -> Meet {
+  Meet {
+    ..meet.read(small_meet),
+    plans: List.filled_by(plans.size, at => Plan { name: "ABCD"[at..at + 1], rests: plans[at] }),
+  }
+}
+
+test "a rested runner is left out of that plan's splits and chart, and is named under its splits" {
+  text = compare(resting([[], [4]]), 1, 2)
+  sections = text.split_text("\n\n").list()
+  [.., all_splits, rest_splits, _, all_chart, rest_chart] = sections else panic("it has those")
+  expect sections[0].contains("7 runners") and sections[1].contains("Bea")
+  expect all_splits.contains("Bea")
+    and not all_splits.contains("Resting")
+    and all_chart.contains("Bea")
+  expect rest_splits.lines()[2..].map(line => line.cut(' ').0) == ["Ada", "Cleo", "Resting:"]
+  expect rest_splits.ends_with("\nResting: Bea") and not rest_chart.contains("Bea")
+}
