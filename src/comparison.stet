@@ -116,6 +116,8 @@ pub fn run(meet: Meet, seed: Int, races: Int) -> List<PlanTotals> {
   totals
 }
 
+pub fn PlanTotals.has_score(self) -> Bool { not @standings.is_empty() }
+
 pub fn PlanTotals.total_score(self) -> Int { @standings.sum(standing => standing.score) }
 
 // How a plan's score differs from another's on the same days. Negative is better. `margin` is two

@@ -45,19 +45,26 @@ fn usual_range(plan: PlanTotals) -> Text {
   "{scores[tail]}-{scores[scores.size - 1 - tail]}"
 }
 
+// Each plan is set against the first that has a score.
 fn score_table(meet: Meet, totals: [PlanTotals], races: Int) -> Text {
+  first = totals.find_where(plan => plan.has_score()) else panic("some plan has a score")
   var rows: List<List<Text>> = [
-    ["Plan", "Score", "Usually", "Place", "Wins", "Against {meet.plans[0].name}"],
+    ["Plan", "Score", "Usually", "Place", "Wins", "Against {meet.plans[first].name}"],
   ]
   for at, plan in totals {
-    change = comparison.difference(plan.standings, totals[0].standings)
+    if not plan.has_score() {
+      rows.push([meet.plans[at].name, "-", "-", "-", "-", "incomplete"])
+      continue
+    }
+
+    change = comparison.difference(plan.standings, totals[first].standings)
     rows.push([
       meet.plans[at].name,
       average(plan.total_score(), races),
       usual_range(plan),
       average(plan.standings.sum(standing => standing.place), races),
       percent(plan.standings.count(standing => standing.place == 1), races),
-      if at == 0 {
+      if at == first {
         ""
       } else {
         "better in {percent(change.better_days, races)}, worse in {percent(change.worse_days, races)}"
@@ -73,8 +80,13 @@ const least_races = 30
 
 // Sets the plan with the lowest average score against the next lowest.
 fn verdict(meet: Meet, totals: [PlanTotals], races: Int) -> Text {
-  ranked = List.filled_by(totals.size, at => at).sorted_by(at => totals[at].total_score())
-  [best, next, ..] = ranked else return "Add a second plan to compare with this one.\n"
+  if totals.size == 1 { return "Add a second plan to compare with this one.\n" }
+  ranked = List
+    .filled_by(totals.size, at => at)
+    .filter(at => totals[at].has_score())
+    .sorted_by(at => totals[at].total_score())
+  [best, next, ..] = ranked
+    else return "Only {meet.plans[ranked[0]].name} has a team score, since every other plan rests too many.\n"
   if races < least_races {
     return "Too few races to name a best plan: run at least {least_races}.\n"
   }
@@ -88,18 +100,22 @@ fn verdict(meet: Meet, totals: [PlanTotals], races: Int) -> Text {
   "{best_name} scores best, {change.mean.abs().to_fixed(2)} points lower than {next_name} on average.\n"
 }
 
+fn why_no_scores(meet: Meet) -> Text {
+  (team, entered, needed) = (meet.teams[meet.our_team], meet.our_runners().size, meet.rules.scorers)
+  if entered < needed {
+    return "{team} has {entered.with_noun("runner", "runners")} and needs {needed} to score, so no plan has a team score.\n"
+  }
+
+  "{team} needs {needed} to score, and every plan rests too many, so no plan has a team score.\n"
+}
+
 fn score_sections(meet: Meet, totals: [PlanTotals], races: Int) -> List<Text> {
-  // Under 30 races, all that follows the table of two or more plans is that there are too few.
-  claim if races < 30 and totals.size > 1 and not totals[0].standings.is_empty() {
+  // Under 30 races, all that follows the table of two or more scores is that there are too few.
+  claim if races < 30 and totals.count(plan => not plan.standings.is_empty()) > 1 {
     result.size == 2 and result[1] == "Too few races to name a best plan: run at least 30.\n"
   }
 
-  if totals[0].standings.is_empty() {
-    entered = meet.our_runners().size.with_noun("runner", "runners")
-    return [
-      "{meet.teams[meet.our_team]} has {entered} and needs {meet.rules.scorers} to score, so no plan has a team score.\n",
-    ]
-  }
+  if not totals.any(plan => plan.has_score()) { return [why_no_scores(meet)] }
 
   [
     "Team scores (averages, and lower is better)\n" + score_table(meet, totals, races),

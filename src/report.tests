@@ -107,3 +107,45 @@ test "a rested runner is left out of that plan's splits and chart, and is named 
   expect rest_splits.lines()[2..].map(line => line.cut(' ').0) == ["Ada", "Cleo", "Resting:"]
   expect rest_splits.ends_with("\nResting: Bea") and not rest_chart.contains("Bea")
 }
+
+const no_score = PlanTotals { standings: [], runners: [] }
+
+test "a plan with no score isn't best, and the others are set against the first that has one" {
+  totals = [no_score, thirty(30, 60), no_score, thirty(28, 58)]
+  expect score_sections(resting([[3, 4], [3], [4, 5], []]), totals, 30) == [
+    """
+      Team scores (averages, and lower is better)
+      Plan  Score  Usually  Place  Wins  Against B
+      A         -        -      -     -  incomplete
+      B      45.0    30-60    1.0  100%
+      C         -        -      -     -  incomplete
+      D      43.0    28-58    1.0  100%  better in 100%, worse in 0%
+
+      """,
+    "D scores best, 2.00 points lower than B on average.\n",
+  ]
+}
+
+// Each of the three low bits rests one of our runners.
+type RestingPlans = List<u8> where 2 <= it.size <= 4
+
+test "whoever the plans rest, just those that start enough have a score, and all have splits" (
+  plans: RestingPlans,
+) {
+  rests = plans.map(bits => [3, 4, 5].filter(id => ((bits >> (id - 3)) & 1) == 1))
+  entered = resting(rests.map(ids => ids[..]))
+  lines = compare(entered, 1, 2).lines()
+  expect lines.count(line => line.starts_with("Target splits: ")) == plans.size
+
+  complete = entered.plans.filter(plan => plan.rests.size <= 1)
+  expect lines.has(match complete {
+    [] => "Reds needs 2 to score, and every plan rests too many, so no plan has a team score."
+    [only] => "Only {only.name} has a team score, since every other plan rests too many."
+    else => "Too few races to name a best plan: run at least 30."
+  })
+
+  for plan in entered.plans {
+    expect lines.any(line => line.starts_with("{plan.name} ") and line.ends_with("incomplete"))
+      == (plan.rests.size > 1 and not complete.is_empty())
+  }
+}
