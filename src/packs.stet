@@ -39,9 +39,11 @@ fn flat_time(runner: Fitness, length: Int) -> F64 {
   F64(length - runner.capacity) / F64(runner.sustainable)
 }
 
-// Whether they have the same runners, pacers and ends, in any order. No plan has a pack twice.
-pub fn Plan.has_same_packs(self, other: Plan) -> Bool {
-  @packs.size == other.packs.size and @packs.all(pack => other.packs.has(pack))
+// Whether they have the same rests, and the same packs in any order. No plan has a pack twice.
+pub fn Plan.is_same_as(self, other: Plan) -> Bool {
+  @rests == other.rests
+    and @packs.size == other.packs.size
+    and @packs.all(pack => other.packs.has(pack))
 }
 
 const seconds_to_close_gap = 5

@@ -30,7 +30,7 @@ fn plan_json(meet: Meet, name: Str, chosen: [Candidate]) -> Text {
 
 fn present(meet: Meet, chosen: [Candidate], seed: Int, races: Int) -> Text {
   plan = candidates.plan_of(meet, free_name(meet), chosen)
-  if meet.plans.first_where(own => own.has_same_packs(plan)) is some(own) {
+  if meet.plans.first_where(own => own.is_same_as(plan)) is some(own) {
     return "The search chose a plan that you already have: {own.name}.\n\n"
       + report.compare(meet, seed, races)
   }

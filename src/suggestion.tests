@@ -1,4 +1,5 @@
 import ./helpers { meters, short_meet, small_meet, small_meet_with }
+import ./packs { Plan }
 
 const last_plan = `{"name": "Pack", "packs": [{"until": "1 km"}]}`
 
@@ -76,6 +77,17 @@ test "a plan with more packs isn't the same, so no packs are just a plan without
   expect present(meet.read(small_meet), [], 1, 2)
     == "The search chose a plan that you already have: Own pace.\n\n"
       + report.compare(meet.read(small_meet), 1, 2)
+}
+
+test "a plan with the chosen packs isn't the same if it rests someone" {
+  entered = meet.read(small_meet)
+  chosen: List<Candidate> = each([], [Candidate { runners: [3, 4], pacer: 4, until: meters(300) }])
+  own = candidates.plan_of(entered, "Mine", chosen)
+  resting = Plan { ..own, name: "Rest Cleo", rests: [5] }
+  expect present(Meet { ..entered, plans: [resting] }, chosen, 1, 1)
+    .starts_with("Add this to your plans:")
+  expect present(Meet { ..entered, plans: [resting, own] }, chosen, 1, 1)
+    .starts_with("The search chose a plan that you already have: Mine.")
 }
 
 test "a plan can be pasted whatever name the file accepts for a runner" (name: Text) {
