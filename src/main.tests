@@ -254,9 +254,12 @@ fn three_fours(scorers: Int = 4, plans: Str = `{"name": "Own pace"}`) -> Text {
 }
 
 // `times` are for 5 km.
+fn anonymous(times: [Str]) -> Text {
+  times.map(time => "\{\"trials\": [\"5 km in {time}\"]}").join(", ")
+}
+
 fn anonymous_team(name: Str, times: [Str]) -> Text {
-  runners = times.map(time => "\{\"trials\": [\"5 km in {time}\"]}").join(", ")
-  "\{\"name\": \"{name}\", \"runners\": [{runners}]}"
+  "\{\"name\": \"{name}\", \"runners\": [{anonymous(times)}]}"
 }
 
 const suggested_team_pack: Str = embed "../test/suggest_team_pack.txt"
@@ -377,5 +380,80 @@ test "a pack with twins in it races the same when it's listed backward" with sce
   north = named([("Ada", "20:10"), ("Bea", "20:10"), ("Cleo", "20:45")])
   with_meet(steady_dual(north, plans), () => {
     expect run_command("race meet.json") == CommandResult { stdout: twins_sheet }
+  })
+}
+
+const four_named = named([("Ada", "19:40"), ("Bea", "20:20"), ("Cleo", "20:45"), ("Dara", "21:30")])
+
+const rests_sheet: Str = embed "../test/rests_race.txt"
+const rests_report: Str = embed "../test/rests_compare.txt"
+const anonymous_rests_report: Str = embed "../test/rests_anonymous.txt"
+const suggested_beside_rests: Str = embed "../test/rests_suggest.txt"
+
+test "race leaves a rested runner off that plan's sheet" with scenarios {
+  plans = `{"name": "Everyone", "rests": []}, {"name": "Rest Ada", "rests": ["ada"]}`
+  with_meet(steady_dual(four_named, plans), () => {
+    expect run_command("race meet.json") == CommandResult { stdout: rests_sheet }
+  })
+}
+
+test "compare shows what resting a runner costs, with or without a pack" with scenarios {
+  plans = """
+    \{"name": "Together", "packs": [\{"until": "1 mi"}]},
+    \{"name": "No Dara", "rests": ["Dara"], "packs": [\{"until": "1 mi"}]},
+    \{"name": "Rest Bea", "rests": ["Bea"]}
+    """
+  with_meet(steady_dual(four_named, plans), () => {
+    expect run_command("compare meet.json --races 30") == CommandResult { stdout: rests_report }
+  })
+}
+
+test "anonymous runners keep their numbers when others rest" with scenarios {
+  north = anonymous(["19:40", "20:20", "20:45", "21:30"])
+  text = steady_dual(north, `{"name": "Rest two", "rests": ["#3", "#1"]}, {"name": "Everyone"}`)
+    .replace(
+      `"course": {`,
+      `"unit": "km", "course": {"narrows": [{"from": "300 m", "to": "1200 m", "abreast": 1}],`,
+    )
+  with_meet(text, () => {
+    expect run_command("compare meet.json --races 40 --seed 5")
+      == CommandResult { stdout: anonymous_rests_report }
+  })
+}
+
+test "suggest searches with the whole team, and reports on the plans with their rests"
+    with scenarios {
+  plans = `{"name": "Own pace"}, {"name": "Rest Ada", "rests": ["Ada"]}`
+  with_meet(steady_dual(four_named, plans), () => {
+    expect run_command("suggest meet.json --races 30")
+      == CommandResult { stdout: suggested_beside_rests }
+  })
+}
+
+test "a mistake in the rests names the runner and the plan" with scenarios {
+  command = each("compare", "race", "suggest")
+  (fields, message) = each(
+    (`"rests": ["Zoe"]`, `plan "Sore" names Zoe, who isn't in North`),
+    (`"rests": ["Bea", "Bea"]`, `Bea appears twice in the rests of plan "Sore"`),
+    (
+      `"rests": ["Cleo"], "packs": [{"runners": ["Ada", "Bea", "Cleo"], "until": "1 mi"}]`,
+      `plan "Sore" rests Cleo, but names her in a pack`,
+    ),
+  )
+
+  with_meet(steady_dual(four_named, "\{\"name\": \"Sore\", {fields}}"), () => {
+    expect run_command("{command} meet.json") == refusal(message)
+  })
+}
+
+test "a plan may rest the only runner in the meet" with scenarios {
+  text =
+    flat_meet("1 km", `"1000 m in 3:20"`).replace(`"Own pace"`, `"Stay home", "rests": ["Ada"]`)
+  with_meet(text, () => {
+    expect rows_of(run_command("race meet.json").stdout)[3..]
+      == ["- North - incomplete", "", "Finish Points Runner Team Time"]
+    expect run_command("compare meet.json").stdout.contains("Runs out at\nResting: Ada\n")
+    expect run_command("suggest meet.json --races 2").stdout
+      .contains("Only Suggested has a team score")
   })
 }

@@ -35,7 +35,7 @@ MeetFile is Json
 data CourseEntry { profile: List<Point>, narrows: List<Narrow> = [] }
 data TeamEntry { name: Name, runners: List<RunnerEntry> }
 data RunnerEntry { name: Name?, trials: List<Trial> }
-data PlanEntry { name: Name, packs: List<PackEntry> = [] }
+data PlanEntry { name: Name, rests: List<Name> = [], packs: List<PackEntry> = [] }
 data PackEntry { runners: List<Name>?, pacer: Name?, until: Length }
 
 pub data Runner { name: Text, team: Int, is_reserve_measured: Bool }
@@ -168,19 +168,28 @@ fn Meet.find_ours(self, name: Str, plan: Str) -> Int {
   ) else fail Mistake { message: "plan \"{plan}\" names {name}, who isn't in {@teams[@our_team]}" }
 }
 
-fn Meet.read_pack(self, entry: PackEntry, plan: Str) -> Pack {
+fn Meet.find_starter(self, name: Str, plan: Str, rests: [Int]) -> Int {
+  id = @find_ours(name, plan)
+  if rests.has(id) {
+    fail Mistake { message: "plan \"{plan}\" rests {@runners[id].name}, but names her in a pack" }
+  }
+
+  id
+}
+
+fn Meet.read_pack(self, entry: PackEntry, plan: Str, rests: [Int]) -> Pack {
   check_on_course("a pack in plan \"{plan}\" ends", entry.until, @setup.course)
   members = if entry.runners is some(names) {
-    names.map(name => @find_ours(name, plan))
+    names.map(name => @find_starter(name, plan, rests))
   } else {
-    @our_runners()
+    @our_starters(rests)
   }
 
   if members.size < 2 {
     fail Mistake { message: "a pack in plan \"{plan}\" needs at least two runners" }
   }
 
-  pacer = if entry.pacer is some(name) { some(@find_ours(name, plan)) } else { none }
+  pacer = if entry.pacer is some(name) { some(@find_starter(name, plan, rests)) } else { none }
   if pacer is some(id) and not members.has(id) {
     fail Mistake {
       message: "{@runners[id].name} paces a pack in plan \"{plan}\" that she isn't in",
@@ -191,7 +200,14 @@ fn Meet.read_pack(self, entry: PackEntry, plan: Str) -> Pack {
 }
 
 fn Meet.read_plan(self, entry: PlanEntry) -> Plan {
-  plan = Plan { name: entry.name, packs: entry.packs.map(pack => @read_pack(pack, entry.name)) }
+  rests = entry.rests.map(name => @find_ours(name, entry.name)).sorted()
+  check_distinct(rests.map(id => @runners[id].name), "the rests of plan \"{entry.name}\"")
+  plan = Plan {
+    name: entry.name,
+    packs: entry.packs.map(pack => @read_pack(pack, entry.name, rests)),
+    rests,
+  }
+
   packed = plan.packs.flat_map(pack => pack.members.map(id => @runners[id].name))
   check_distinct(packed, "the packs of plan \"{plan.name}\"")
   plan

@@ -236,3 +236,40 @@ test "mistakes in the plans" {
   expect complaint(whole_team_pack, "{whole_team_pack}, {whole_team_pack}")
     == `Ada appears twice in the packs of plan "Pack"`
 }
+
+// The small meet, in which the plan called Pack has these rests and this pack.
+fn resting(rests: Str, pack: Str = whole_team_pack) -> Text {
+  small_meet_with("\"packs\": [{whole_team_pack}]", "\"rests\": [{rests}], \"packs\": [{pack}]")
+}
+
+test "rests are matched as in packs, and kept in the team's order" {
+  expect read(resting(`"CLEO", " ada"`, "")).plans.map(plan => plan.rests) == [[], [3, 5]]
+  expect read(resting("")).plans == read(small_meet).plans
+}
+
+test "a pack that lists no runners is those who start, behind the slowest of them" {
+  expect read(resting(`"Cleo"`)).plans[1].packs
+    == [Pack { members: [3, 4], pacer: 4, strongest: 3, until: 1_000_000 }]
+  expect read(resting(`"Ada"`)).plans[1].packs
+    == [Pack { members: [4, 5], pacer: 5, strongest: 4, until: 1_000_000 }]
+}
+
+test "mistakes in the rests" {
+  expect complaint_about(resting(`"#1"`)) == `plan "Pack" names #1, who isn't in Reds`
+  expect complaint_about(resting(`"Bea", "Ada", "BEA"`))
+    == `Bea appears twice in the rests of plan "Pack"`
+  expect complaint_about(resting(each(`"Ada", "Bea"`, `"Ada", "Bea", "Cleo"`)))
+    == `a pack in plan "Pack" needs at least two runners`
+}
+
+test "a rested runner can't be named in a pack, even just as its pacer" {
+  pack = each(
+    `{"runners": ["Ada", "Bea", "cleo"], "until": "1 km"}`,
+    `{"runners": ["Cleo"], "until": "1 km"}`,
+    `{"pacer": "Cleo", "until": "1 km"}`,
+    `{"runners": ["Ada", "Bea"], "pacer": "Cleo", "until": "1 km"}`,
+  )
+
+  expect complaint_about(resting(`"Cleo"`, pack))
+    == `plan "Pack" rests Cleo, but names her in a pack`
+}
