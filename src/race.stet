@@ -266,6 +266,7 @@ pub fn run(setup: Setup, plan: Plan, day: Day) -> Outcome {
   var race = Race(day, plan.rests)
   spec var history: List<Race> = [race]
   proof starts_sound(race, setup)
+  proof only_starters_run(race, setup, plan)
   while not race.running.is_empty() {
     invariant race.is_sound(setup) and race.is_on_day(day)
     invariant is_permutation(race.finished + race.running, plan.starters(setup.usual.size))
@@ -273,10 +274,13 @@ pub fn run(setup: Setup, plan: Plan, day: Day) -> Outcome {
       and history[0].is_start_of(day, plan)
       and history[history.size - 1] == race
 
+    invariant every now in history { now.is_in_order(setup, plan) }
+
     // Each step adds one fair second to the history.
     invariant every at in 1..history.size { is_fair_second(history[at - 1], history[at], setup) }
 
     race.step(setup, plan)
+    proof only_starters_run(race, setup, plan)
     spec history = history + [race]
   }
 

@@ -113,6 +113,16 @@ proof fn each_once(race: Race, setup: Setup) {
   }
 }
 
+proof fn only_starters_run(race: Race, setup: Setup, plan: Plan) {
+  require race.is_sound(setup)
+  require is_permutation(race.finished + race.running, plan.starters(race.bodies.size))
+  claim race.is_in_order(setup, plan)
+
+  prove every id in 0..race.bodies.size {
+    (race.finished + race.running).has(id) == not plan.rests.has(id)
+  }
+}
+
 proof fn stays_sound(before: Race, moved: Race, after: Race, setup: Setup) {
   require before.is_sound(setup),
     has_moved(before, moved, setup),
