@@ -178,6 +178,10 @@ fn Meet.find_starter(self, name: Str, plan: Str, rests: [Int]) -> Int {
 }
 
 fn Meet.read_pack(self, entry: PackEntry, plan: Str, rests: [Int]) -> Pack {
+  claim if succeeds {
+    every id in rests { not result.members.has(id) and result.pacer != id }
+  }
+
   check_on_course("a pack in plan \"{plan}\" ends", entry.until, @setup.course)
   members = if entry.runners is some(names) {
     names.map(name => @find_starter(name, plan, rests))
@@ -199,7 +203,18 @@ fn Meet.read_pack(self, entry: PackEntry, plan: Str, rests: [Int]) -> Pack {
   Pack(members, pacer, entry.until.millimeters, @setup.usual, @setup.course.length)
 }
 
+// It rests only our runners, and has none of them in a pack.
+spec fn Meet.rests_soundly(self, plan: Plan) -> Bool {
+  every id in plan.rests {
+    0 <= id < @runners.size
+      and @runners[id].team == @our_team
+      and every pack in plan.packs { not pack.members.has(id) and pack.pacer != id }
+  }
+}
+
 fn Meet.read_plan(self, entry: PlanEntry) -> Plan {
+  claim if succeeds { @rests_soundly(result) }
+
   rests = entry.rests.map(name => @find_ours(name, entry.name)).sorted()
   check_distinct(rests.map(id => @runners[id].name), "the rests of plan \"{entry.name}\"")
   plan = Plan {
@@ -268,6 +283,11 @@ pub fn read(text: Str) -> Meet {
     json.decode_strict<MeetFile>(text) returns entered and every team in entered.teams {
       team.has_covered(min(1500 * meter, result.setup.course.length))
     }
+  }
+
+  // No plan rests a rival, or has a runner that it rests in a pack.
+  claim if succeeds {
+    every plan in result.plans { result.rests_soundly(plan) }
   }
 
   file = decode(text)

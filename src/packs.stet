@@ -30,6 +30,24 @@ pub fn Pack.new(
   Pack { members, pacer: pacer else ranked[members.size - 1], strongest: ranked[0], until }
 }
 
+// The same runners make the very same pack, so their order can't reach a race or a report.
+pub proof fn order_is_ignored(
+  listed: [Int],
+  reordered: [Int],
+  pacer: Int?,
+  until: Int,
+  usual: [Fitness],
+  course_length: Int,
+) {
+  require listed.size > 0, is_permutation(listed, reordered)
+  claim if Pack(listed, pacer, until, usual, course_length) returns pack {
+    if Pack(reordered, pacer, until, usual, course_length) returns other { pack == other }
+  }
+
+  permutation_sorted(listed.sorted(), reordered.sorted(), (a, b) => a < b)
+  prove listed.sorted() == reordered.sorted()
+}
+
 // Equals stay in the order that they're given in.
 pub fn fastest_first(runners: [Int], usual: [Fitness], course_length: Int) -> List<Int> {
   runners.sorted_by(id => flat_time(usual[id], course_length))

@@ -253,6 +253,12 @@ pub fn run(setup: Setup, plan: Plan, day: Day) -> Outcome {
 
   claim is_in_time_order(result.finish_order, result.traces)
 
+  // A rested runner doesn't finish, and is never among those on the course.
+  claim every id in plan.rests { not result.finish_order.has(id) }
+  claim every now in result.history {
+    every id in plan.rests { not now.running.has(id) }
+  }
+
   // The history leads from this day's start line to this result, and its every second is fair.
   claim result.was_run_on(day, plan)
   claim result.history.last() is some(end)
