@@ -45,7 +45,6 @@ pub proof fn order_is_ignored(
   }
 
   permutation_sorted(listed.sorted(), reordered.sorted(), (a, b) => a < b)
-  prove listed.sorted() == reordered.sorted()
 }
 
 // Equals stay in the order that they're given in.

@@ -29,6 +29,14 @@ fn run_plan(meet: Meet, plan: Plan, day: Day) -> Results {
 
   outcome = race.run(meet.setup, plan, day)
   order = teams_in_order(meet, outcome)
+
+  // The finishers are the starters in another order, so each team has as many of both.
+  prove every team in 0..meet.teams.size {
+    outcome.finish_order.count(id => meet.runners[id].team == team)
+      == plan.starters(meet.runners.size).count(id => meet.runners[id].team == team)
+  }
+
+  prove order == outcome.finish_order.map(id => meet.runners[id].team)
   prove every team in 0..meet.teams.size {
     order.count(other => other == team)
       == plan.starters(meet.runners.size).count(id => meet.runners[id].team == team)
