@@ -30,3 +30,10 @@ start=$(date +%s)
 grep -q '420 runners in 60 teams' out
 grep -q 'Target splits: Pack' out
 echo "$races races of 420 runners under 2 plans took $(( $(date +%s) - start )) s"
+
+# With two of ours resting, the other 418 are on that plan's sheet.
+sed 's/"name": "Pack",/& "rests": ["#7", "#2"],/' meet.json > resting.json
+"$PROGRAM" compare resting.json --races "$races" > out
+grep -qx 'Resting: #2, #7' out
+"$PROGRAM" race resting.json > sheet
+[ "$(grep -c ':[0-9][0-9]\.[0-9]$' sheet)" = $((420 + 418)) ]
