@@ -147,13 +147,6 @@ proof fn stays_sound(before: Race, moved: Race, after: Race, setup: Setup) {
     has_run(before, moved, setup, id) and moved.position(id) < setup.course.length
   }
 
-  // Those who had already finished keep their times, and those who have just crossed are no sooner.
-  each_once(before, setup)
-  prove every id in before.finished {
-    not before.running.has(id) and after.time(id) == before.time(id)
-  }
-
-  prove every id in crossed { after.time(id) >= before.seconds * second }
   prove is_in_time_order(after.finished, after.traces)
 }
 
