@@ -457,3 +457,14 @@ test "a plan may rest the only runner in the meet" with scenarios {
       .contains("Only Suggested has a team score")
   })
 }
+
+// 5 km that rises 125 m to halfway, and comes back down.
+fn over_long_climb(text: Str) -> Text {
+  text.replace(`{"at": "5 km"`, `{"at": "2500 m", "elevation": "125 m"}, {"at": "5 km"`)
+}
+
+test "a runner at her own pace lasts a long climb" with scenarios {
+  with_meet(over_long_climb(flat_meet("5 km", `"1600 m in 5:41", "5 km in 20:05"`)), () => {
+    expect run_command("race meet.json") == ada_alone_in("21:02.4")
+  })
+}
