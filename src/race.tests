@@ -404,3 +404,40 @@ test "a race with rests is the race that the others would have that day in a fie
   expect outcome.finish_order == expected.finish_order.map(at => others[at])
   expect others.map(id => outcome.traces[id]) == expected.traces
 }
+
+type Believable = Int where trials.slowest <= it <= trials.fastest
+type Leg = Int where 1 <= it <= 3000  // in meters
+type Legs = List<(Leg, Rise, Compass)> where 1 <= it.size <= 6
+
+fn course_of(legs: Legs) -> List<Point> {
+  var profile = List<Point>(), at = 0, elevation = 0
+  for (length, grade, heading) in legs {
+    profile.push(Point { at: millimeters(at), elevation: millimeters(elevation), heading })
+    at += length * meter
+    elevation += length * meter * grade / 100
+  }
+
+  profile + [Point { at: millimeters(at), elevation: millimeters(elevation) }]
+}
+
+fn expect_to_last(legs: Legs, gust: Gust, fitness: Fitness) {
+  setup = setup_for(course_of(legs), [fitness], wind: wind_from(:n, gust))
+  expect usual_race(setup).traces[0].empty_at is none
+}
+
+test "alone at her own pace on a usual day, nobody with 10 m of reserve runs out on any course" (
+  legs: Legs,
+  gust: Gust,
+  sustainable: Believable,
+  extra_meters: u8,
+) {
+  expect_to_last(legs, gust, Fitness { sustainable, capacity: (10 + Int(extra_meters)) * meter })
+}
+
+// Little of her reserve is left by then, and a millimeter of such a climb costs about 13 of it.
+test "nor at the top of the hardest climb, just before the final sprint, whatever the rounding" {
+  legs: Legs = [(1000, 50, :n), (each(48, 51), -10, :s)]
+  for sustainable in trials.slowest..=trials.fastest by 61 {
+    expect_to_last(legs, 20, Fitness { sustainable, capacity: 10 * meter })
+  }
+}
