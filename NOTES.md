@@ -30,6 +30,8 @@
 16. Under a plan that rests her, a runner takes no place, shelters nobody and blocks nobody.
 17. Everyone else starts and finishes, exactly once.
 18. Reordering a pack's runners changes no answer.
+19. Alone, at her own pace and with no variation, nobody with a reserve of 10 m or more runs out, on
+    any course.
 
 ## Other rules that a user would notice
 - The meet file supplies the scoring and tiebreak rules, and has to state them.
@@ -52,6 +54,10 @@
 - Shelter is 0.5 to 3 m behind a runner of any team. There's none in the last 200 m.
 - She starts at her usual day's pace, and has adjusted to a good or a bad day by halfway. She pushes
   on hard ground and eases off on easy ground, by up to a tenth of her effort.
+- At her own pace, on any team and also as a pacer, she doesn't push whenever her reserve is low: 20%
+  of that day's, or less. She holds the effort that spends the rest evenly, and still eases off on easy
+  ground. For rule 19, until the last 50 m she also keeps back enough for a millimeter of the course's
+  hardest ground, which is 13 mm of reserve at most.
 - Where N fit abreast, she stays 1.5 m behind the Nth runner ahead of her, so a crowd queues to get in.
 - A pack goes at its pacer's own pace, with its strongest runner a stride ahead. Members change pace
   by up to a tenth to keep their places, but don't wait where the pack can't fit abreast. Any but the

@@ -14,6 +14,8 @@ const sprint_percent = 150    // her greatest effort, of her sustainable speed
 const spent_percent = 90      // her greatest effort while she's spent
 const recovered_percent = 20  // she's spent until this much of her reserve is back
 
+pub const low_percent = 20
+
 // Only `run` can move a runner, so no plan or traffic rule can get around her reserve.
 pub type Body {
   pub readonly fitness: Fitness,
@@ -28,6 +30,8 @@ pub type Body {
   claim if @is_empty { @is_spent and @speed > 0 }
 
 pub fn Body.new(fitness: Fitness) -> Body { Body { fitness, reserve: fitness.capacity } }
+
+pub fn Body.is_low(self) -> Bool { @reserve * 100 <= @fitness.capacity * low_percent }
 
 pub fn Body.top_effort(self) -> Int {
   sustainable = @fitness.sustainable

@@ -1,10 +1,10 @@
 // A picture of each runner's reserve along the course, under its hills and narrow stretches.
 
 import unicode
+import ./body { low_percent }
 import ./comparison { PlanTotals, RunnerTotals }
 import ./course { Course }
 import ./meet { Meet, chart_marks }
-import ./race { low_percent }
 import ./traffic { Narrow }
 
 const bars: List<Text> = ["▁", "▂", "▃", "▄", "▅", "▆", "▇", "█"]

@@ -17,7 +17,11 @@ pub type Course {
   pub readonly profile: List<Point>,
   pub readonly length: Int,
   pub readonly ground: Ground,
+  pub readonly highest_cost: Cost,
 }
+  claim every section in @ground.sections {
+    section.cost <= @highest_cost and section.sheltered_cost <= @highest_cost
+  }
 
 // The air's cost is worked out once for everyone, at this speed in m/s.
 const typical_speed = 4.5
@@ -88,7 +92,10 @@ pub fn Course.new(profile: [Point], wind: Wind?) -> Course {
     sections[at - 1].work_after = sections[at].work_left(sections[at].from)
   }
 
-  Course { profile, length: profile[profile.size - 1].at.millimeters, ground: Ground { sections } }
+  highest_cost = sections.map(section => max(section.cost, section.sheltered_cost)).max()
+    else panic("two points make a section")
+  length = profile[profile.size - 1].at.millimeters
+  Course { profile, length, ground: Ground { sections }, highest_cost }
 }
 
 // The course's length, as the coach wrote it.

@@ -3,6 +3,10 @@
 import ./body { Body }
 import ./course { Course }
 import ./ground { flat_cost }
+import ./units { meter }
+
+// Emptying the reserve this near the line is good pacing, and isn't reported as running out.
+pub const final_sprint = 50 * meter
 
 // She starts out as if it were a usual day, and by halfway has felt what sort of day it is.
 fn believed_sustainable(runner: Body, usual: Int, course_length: Int) -> Int {
@@ -18,17 +22,36 @@ fn lean_into(effort: Int, cost: Int, average_cost: Int) -> Int {
 }
 
 // Her own pace spends what's left of her reserve evenly, so that it runs out on the finish line.
-// She makes use of any shelter that she has now, but doesn't count on having it later.
-pub fn own_speed(runner: Body, usual_sustainable: Int, course: Course, is_sheltered: Bool) -> Int {
+// While it's low she still eases off on easy ground, but doesn't push on hard ground.
+fn own_effort(runner: Body, sustainable: Int, course: Course) -> Int {
   section = course.section_at(runner.position)
   work = section.work_left(runner.position)
-  if work <= runner.reserve {
-    return runner.speed_at(runner.top_effort(), course.ground, is_sheltered)
-  }
+  if work <= runner.reserve { return runner.top_effort() }
 
-  sustainable = believed_sustainable(runner, usual_sustainable, course.length)
   even_effort = sustainable * work / (work - runner.reserve)
   average_cost = work * flat_cost / (course.length - runner.position)
   effort = lean_into(even_effort, section.cost, average_cost)
+  if runner.is_low() { min(effort, even_effort) } else { effort }
+}
+
+// She makes use of any shelter that she has now, but doesn't count on having it later.
+pub fn own_speed(runner: Body, usual_sustainable: Int, course: Course, is_sheltered: Bool) -> Int {
+  // On a usual day and short of the final sprint, a low reserve can pay for more than this step.
+  claim if runner.reserve * 5 <= runner.fitness.capacity
+      and usual_sustainable == runner.fitness.sustainable
+      and runner.position + 50 * meter < course.length {
+    course.ground.work(runner.position, runner.position + result + 1, is_sheltered)
+      <= (runner.fitness.sustainable + runner.reserve) * flat_cost
+  }
+
+  sustainable = believed_sustainable(runner, usual_sustainable, course.length)
+  var effort = own_effort(runner, sustainable, course)
+
+  // A reserve that can't pay for the next millimeter counts as empty, and on a very steep climb
+  // even spending can bring it to that. So she keeps that much back until the final sprint.
+  if runner.is_low() and course.length - runner.position > final_sprint {
+    effort = min(effort, sustainable + runner.reserve - course.highest_cost.ceil_div(flat_cost))
+  }
+
   runner.speed_at(effort, course.ground, is_sheltered)
 }

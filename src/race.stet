@@ -5,7 +5,7 @@ part proofs/race
 import ./body { Body, Fitness }
 import ./course { Course }
 import ./days { Day }
-import ./pacing
+import ./pacing { final_sprint }
 import ./packs { Pack, Plan }
 import ./traffic { Narrow }
 import ./units { meter, second }
@@ -14,11 +14,6 @@ import ./units { meter, second }
 // is the finish.
 pub data Setup { course: Course, narrows: List<Narrow>, usual: List<Fitness>, marks: List<Int> }
   where marks.last() == course.length and marks.all(mark => 0 < mark <= course.length)
-
-pub const low_percent = 20
-
-// Emptying the reserve this near the line is good pacing, and isn't reported as running out.
-pub const final_sprint = 50 * meter
 
 // Runners fan out to race for the line, and give up their shelter.
 const home_straight = 200 * meter
@@ -42,19 +37,16 @@ fn Trace.record(edit self, runner: Body, seconds: Int, setup: Setup) {
     and runner.position - runner.speed < setup.course.length
   claim @is_up_to_date(runner, seconds, setup)
 
-  capacity = runner.fitness.capacity
   while setup.marks.get(@readings.size) is some(mark) and mark <= runner.position {
     into_step = runner.speed - (runner.position - mark)
     @readings.push(Reading {
       time: seconds * second + into_step * second / runner.speed,
-      reserve_per_mille: runner.reserve * 1000 / capacity,
+      reserve_per_mille: runner.reserve * 1000 / runner.fitness.capacity,
     })
   }
 
   to_go = setup.course.length - runner.position
-  if @low_at is none and runner.reserve * 100 <= capacity * low_percent and to_go > 0 {
-    @low_at = runner.position
-  }
+  if @low_at is none and runner.is_low() and to_go > 0 { @low_at = runner.position }
 
   if @empty_at is none and runner.is_empty and to_go > final_sprint { @empty_at = runner.position }
 }

@@ -441,3 +441,27 @@ test "nor at the top of the hardest climb, just before the final sprint, whateve
     expect_to_last(legs, 20, Fitness { sustainable, capacity: 10 * meter })
   }
 }
+
+// Her speed for the next second at her own pace, once this much of 100 m of reserve is left.
+fn own_speed_with(reserve: Int, course: Course) -> Int {
+  var runner = Body(Fitness { sustainable: 4000, capacity: 100 * meter })
+  paved = Course(flat(5000), none).ground
+  while runner.reserve > reserve {
+    runner.run(4000 + min(runner.reserve - reserve, 2000), paved)
+  }
+
+  pacing.own_speed(runner, 4000, course, false)
+}
+
+// The climb costs 1.21 times the flat, and her even effort is 4016.
+test "she stops pushing up a hill when her reserve is down to 20%, and not before" {
+  hill = Course([point(0, 0), point(2500, 125), point(5000, 0)], none)
+  expect own_speed_with(20 * meter, hill) == 4016 * 100 / 121
+  expect own_speed_with(20 * meter + 1, hill) > 4150 * 100 / 121
+}
+
+test "with a low reserve she still eases off down a hill" {
+  dip = Course([point(0, 125), point(2500, 0), point(5000, 125)], none)
+  expect own_speed_with(20 * meter, dip) == own_speed_with(20 * meter + 1, dip)
+  expect own_speed_with(20 * meter, dip) < 3900 * 100 / 88  // The descent costs 0.88 of the flat.
+}

@@ -49,11 +49,11 @@ test "a team that always wins gets no packs" {
   expect choose_packs(meet.read(short_meet([180, 182, 184], scorers: 3)), 1, 100).is_empty()
 }
 
-test "the team only chases its fastest runner if the coach accepts the risk" {
-  (risk, pacer) = each((10, 7), (100, 4))
+test "the slowest runner only chases the fastest if the coach accepts the risk" {
+  (risk, runners) = each((10, [4, 5, 6][..]), (100, [4, 5, 6, 7][..]))
   entered = meet.read(short_meet([228, 238, 246, 276], scorers: 4))
   expect choose_packs(entered, 2, risk)
-    == [Candidate { runners: [4, 5, 6, 7], pacer, until: entered.splits[0] }]
+    == [Candidate { runners, pacer: 4, until: entered.splits[0] }]
 }
 
 // A slow search, written from the ticket's words. It reads each plan from a meet file, and runs one

@@ -1,10 +1,11 @@
 // Target splits for one plan, and where each runner's reserve gets low.
 
 import unicode
+import ./body { low_percent }
 import ./comparison { Occurrences, PlanTotals, RunnerTotals }
 import ./figures { average, percent }
 import ./meet { Meet }
-import ./race { final_sprint, low_percent }
+import ./pacing { final_sprint }
 import ./units { Unit, meter }
 
 pub const legend: Text = """

@@ -3,10 +3,10 @@
 set -eu
 meet="$(dirname "$0")/../examples/invitational.json"
 
-# It finds the plan that the coach found by hand, and not the one that empties Gwen.
+# It finds the README's plan, and not the one that empties Gwen.
 "$PROGRAM" suggest "$meet" --races 100 > suggested
 sed -n 2p suggested > plan
-echo '{"name": "Suggested", "packs": [{"runners": ["Ada", "Bea", "Cleo", "Dara", "Esme", "Faye"], "pacer": "Faye", "until": "1 mi"}]}' | diff - plan
+echo '{"name": "Suggested", "packs": [{"runners": ["Ada", "Bea", "Cleo", "Dara", "Esme"], "pacer": "Cleo", "until": "1 mi"}]}' | diff - plan
 
 # With that line pasted after the last plan, compare prints the rest.
 sed "/Chase Ada/s/\$/, $(cat plan)/" "$meet" > pasted.json

@@ -13,7 +13,7 @@ Runner  Sustainable pace  Reserve
 
 Team scores (averages, and lower is better)
 Plan       Score  Usually  Place  Wins  Against Own pace
-Own pace    15.7    14-17    2.0   30%
+Own pace    16.0    14-18    2.1   30%
 Suggested   12.1    10-13    1.1   90%  better in 100%, worse in 0%
 
 Too few races to name a best plan: run at least 30.
@@ -23,33 +23,33 @@ low at 20%, and runs out if it's empty more than 50 m from the finish.
 
 Target splits: Own pace
 Runner      800 m     1600 m  Finish  Overall  Reserve low at  Runs out at
-#1      4:03  58%  8:04  16%   14:55      9.9  1.54 km         never
-#2      3:29  58%  6:56  17%   12:48      3.2  1.58 km         never
-#3      4:03  59%  8:04  17%   14:59     10.6  1.57 km         never
-#4      3:29  59%  6:56  18%   12:51      3.9  1.61 km         never
-#5      4:03  60%  8:04  19%   14:59     10.6  1.61 km         never
+#1      4:03  58%  8:04  19%   14:53      9.9  1.54 km         never
+#2      3:29  58%  6:56  20%   12:47      3.2  1.58 km         never
+#3      4:03  59%  8:05  19%   14:59     10.6  1.57 km         never
+#4      3:29  59%  6:58  20%   12:51      4.1  1.61 km         never
+#5      4:03  60%  8:04  20%   14:59     10.8  1.61 km         never
 
 Target splits: Suggested
 Runner      800 m     1600 m  Finish  Overall  Reserve low at  Runs out at
-#1      4:02  58%  8:03  16%   14:54     10.5  1.54 km         never
-#2      3:29  58%  6:56  17%   12:48      3.7  1.58 km         never
-#3      4:02  90%  8:03  79%   14:25      7.1  2.79 km         never
-#4      3:30  94%  6:57  84%   12:18      1.3  2.80 km         never
-#5      4:02  60%  8:03  19%   14:58     11.2  1.61 km         never
+#1      4:02  58%  8:03  19%   14:53     10.5  1.54 km         never
+#2      3:29  58%  6:57  20%   12:47      3.7  1.58 km         never
+#3      4:02  90%  8:04  79%   14:25      7.1  2.79 km         never
+#4      3:30  94%  6:57  85%   12:18      1.3  2.81 km         never
+#5      4:02  60%  8:03  20%   14:58     11.4  1.61 km         never
 
 Average reserve from start to finish (· is low)
 Hills      ▁▁▁▁▁▁▁▁▁▁▁▁▁▁▁▁▁▁▁▁▁▁▁▁▁▁▁▁▁▁▁▁▁▁▁▁▁▁▁▁▁▁▁▁▁▁▁▁▁▁
 
 Own pace               |800 m      |1600 m
-  #1       ███▇▇▇▇▆▆▆▆▅▅▅▄▄▄▄▃▃▃▃▂···························
+  #1       ███▇▇▇▇▆▆▆▆▅▅▅▄▄▄▄▃▃▃▃▂▂··························
   #2       ███▇▇▇▇▆▆▆▆▅▅▅▄▄▄▄▃▃▃▃▂▂··························
   #3       ███▇▇▇▇▆▆▆▆▅▅▅▅▄▄▄▃▃▃▃▂▂··························
-  #4       ███▇▇▇▇▆▆▆▆▅▅▅▅▄▄▄▄▃▃▃▂▂··························
-  #5       ███▇▇▇▇▆▆▆▆▅▅▅▅▄▄▄▄▃▃▃▃▂··························
+  #4       ███▇▇▇▇▆▆▆▆▅▅▅▅▄▄▄▄▃▃▃▃▂··························
+  #5       ███▇▇▇▇▆▆▆▆▅▅▅▅▄▄▄▄▃▃▃▃▂▂·························
 
 Suggested              |800 m      |1600 m
-  #1       ███▇▇▇▇▆▆▆▆▅▅▅▄▄▄▄▃▃▃▃▂···························
+  #1       ███▇▇▇▇▆▆▆▆▅▅▅▄▄▄▄▃▃▃▃▂▂··························
   #2       ███▇▇▇▇▆▆▆▆▅▅▅▄▄▄▄▃▃▃▃▂▂··························
   #3       ████████████████▇▇▇▇▇▇▇▇▇▇▆▆▆▆▅▅▅▅▄▄▄▄▃▃▃▃▂·······
   #4       █████████████████████▇▇▇▇▇▇▆▆▆▆▅▅▅▅▄▄▄▃▃▃▃▂▂······
-  #5       ████▇▇▇▆▆▆▆▅▅▅▅▄▄▄▄▃▃▃▃▂··························
+  #5       ████▇▇▇▆▆▆▆▅▅▅▅▄▄▄▄▃▃▃▃▂▂·························
