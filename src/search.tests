@@ -159,10 +159,12 @@ test "the search agrees with the slow one, on teams with twins, gaps and spare r
 test "the search agrees with the slow one, where a fine point of the rules decides the plan" {
   set_time_limit(120s)
   (paces, scorers, displacers, seed, risk) = each(
-    ([256, 264, 264, 268, 280][..], 2, 1, 15, 2),  // finalists tie, after unequal heats
-    ([220, 232, 240, 240, 280][..], 3, 2, 44, 0),  // an eleventh finalist would have won
-    ([220, 240, 240, 280][..], 2, 1, 20, 2),  // a race more or less in either step would change it
-    ([220, 220, 264, 268, 280][..], 3, 1, 15, 2),  // safety is judged against no packs at all
+    ([216, 232, 258, 268][..], 4, 2, 31, 100),            // finalists tie, after unequal heats
+    ([242, 264, 268, 276, 278, 280][..], 2, 2, 11, 100),  // an eleventh finalist would have won
+    // a race more or less in the heat would change it
+    ([232, 264, 264, 278, 288][..], 4, 2, 18, 5),
+    ([222, 222, 264, 264, 276][..], 3, 1, 2, 100),  // and so would one in the final
+    ([218, 232, 264, 272, 284][..], 4, 2, 12, 10),  // safety is judged against no packs at all
   )
 
   expect_model_agrees(paces, scorers, displacers, seed, risk)
