@@ -468,3 +468,34 @@ test "a runner at her own pace lasts a long climb" with scenarios {
     expect run_command("race meet.json") == ada_alone_in("21:02.4")
   })
 }
+
+const long_climb_dual = over_long_climb("""
+  \{"our_team": "North", "scoring": \{"scorers": 3, "displacers": 0, "tiebreaks": []},
+  "course": \{"profile": [\{"at": "0 m", "elevation": "0 m"}, \{"at": "5 km", "elevation": "0 m"}]},
+  "plans": [\{"name": "Own pace"}, \{"name": "Team pack", "packs": [\{"until": "1 mi"}]}],
+  "teams": [
+    \{"name": "North", "runners": [
+      \{"name": "Ada", "trials": ["1600 m in 5:32", "5 km in 19:05"]},
+      \{"name": "Bea", "trials": ["1600 m in 5:52", "5 km in 19:50"]},
+      \{"name": "Cleo", "trials": ["1600 m in 6:10", "5 km in 20:35"]}
+    ]},
+    {anonymous_team("South", ["19:20", "19:55", "20:25"])}
+  ]}
+  """)
+
+const long_climb_report: Str = embed "../test/long_climb_compare.txt"
+const example_report: Str = embed "../test/example_compare.txt"
+
+test "compare gives the range of places where a reserve gets low or runs out" with scenarios {
+  with_meet(long_climb_dual, () => {
+    expect run_command("compare meet.json --races 40")
+      == CommandResult { stdout: long_climb_report }
+  })
+}
+
+test "in the example, Chase Ada scores best, and Bea runs out near the first mile" with scenarios {
+  set_time_limit(120s)
+  with_meet(invitational, () => {
+    expect run_command("compare meet.json") == CommandResult { stdout: example_report }
+  })
+}
