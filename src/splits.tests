@@ -1,5 +1,6 @@
 import ./comparison
-import ./helpers { small_meet }
+import ./helpers { small_meet, small_meet_with }
+import ./results
 
 test "a row has a runner's averages, and says how often if it isn't always" {
   entered = meet.read(small_meet)
@@ -21,4 +22,42 @@ test "the table has a row for each of our runners" {
   entered = meet.read(small_meet)
   text = table_for(entered, comparison.run(entered, 1, 2)[0], 2)
   expect text.lines().map(line => line.cut(' ').0) == ["Runner", "Ada", "Bea", "Cleo"]
+}
+
+// The figures in a cell such as "0.88-1.09 mi on 3% of days", each with its unit.
+fn places_in(cell: Str) -> List<Text> {
+  [figures, unit, ..] = cell.words().list() else return []
+  figures.split('-').map(figure => "{figure} {unit}")
+}
+
+// Drops the earliest and the latest once for each ten, and gives the first and last that remain.
+fn ends_by_hand(places: [Int], unit: Unit) -> List<Text> {
+  var left = places.sorted()
+  for _ in 0..places.size / 10 { left = copy left[1..left.size - 1] }
+  var ends = [left.first(), left.last()].filter_map(end => end.map(at => unit.distance(at)))
+  ends.dedup()
+  ends
+}
+
+type Races = Int where 1 <= it <= 32
+type Hundreds = Int where 1 <= it <= 20  // of meters
+
+test "every place in the table is one where it happened, at an end of the middle 80% of the days" (
+  races: Races,
+  seed: Int,
+  until: Hundreds,
+  unit: Unit,
+) {
+  chase = small_meet_with(`"until": "1 km"`, "\"until\": \"{until * 100} m\", \"pacer\": \"Ada\"")
+  entered = Meet { ..meet.read(chase), unit }
+  outcomes = List.filled_by(races, at => results.run_plans(entered, seed, at + 1)[1].outcome)
+  for runner in comparison.run(entered, seed, races)[1].runners {
+    [.., low_cell, empty_cell] = row_for(entered, runner, races) else panic("it has those")
+    lows = outcomes.filter_map(outcome => outcome.traces[runner.id].low_at)
+    empties = outcomes.filter_map(outcome => outcome.traces[runner.id].empty_at)
+    for (cell, happened) in [(low_cell, lows), (empty_cell, empties)] {
+      expect places_in(cell).all(place => happened.any(at => unit.distance(at) == place))
+      expect places_in(cell) == ends_by_hand(happened, unit)
+    }
+  }
 }
