@@ -32,6 +32,8 @@
 18. Reordering a pack's runners changes no answer.
 19. Alone, at her own pace and with no variation, nobody with a reserve of 10 m or more runs out, on
     any course.
+20. Every place printed for a reserve getting low or running out is one where that happened in some
+    race.
 
 ## Other rules that a user would notice
 - The meet file supplies the scoring and tiebreak rules, and has to state them.
@@ -75,6 +77,9 @@
 - Teams that no tiebreak separates share a place, and a shared first place counts as a win.
 - Days are dealt to runners in the file's order, so adding or moving a runner deals them afresh.
   Resting one doesn't: the others keep their days, and their order off the start line.
+- "Reserve low at" and "Runs out at" are where it first happened in a race. Of the n days on which it
+  did, the n/10 earliest and the n/10 latest are dropped, rounding down, and the range runs from the
+  first to the last that remain. If they print alike, there's one figure.
 - "Usually" is the range of the middle 80% of scores. The best two plans are too close to call if
   their day-by-day difference is within two standard errors.
 - `suggest` ranks our runners as for a default pacer, by their usual time over the course's length on

@@ -7,22 +7,15 @@ import ./race { Trace }
 import ./results { Results }
 import ./standings { Standing }
 
-// How often something happened, and the sum of the positions where it did.
-pub data Occurrences { count: Int = 0, positions: Int = 0 }
-
-fn Occurrences.add(edit self, position: Int?) {
-  @positions += position else return
-  @count += 1
-}
-
-// Sums over all the races, for one runner. `times` and `reserves` have one for each mark.
+// Sums over all the races, for one runner. `times` and `reserves` have one for each mark. `low_at`
+// and `empty_at` aren't sums: they have the position from each race in which it happened.
 pub data RunnerTotals {
   id: Int,
   times: List<Int>,
   reserves: List<Int>,
   finishes: Int = 0,
-  low: Occurrences = Occurrences {},
-  empty: Occurrences = Occurrences {},
+  low_at: List<Int> = [],
+  empty_at: List<Int> = [],
 }
 
 fn RunnerTotals.add(edit self, trace: Trace, finish: Int) {
@@ -32,8 +25,8 @@ fn RunnerTotals.add(edit self, trace: Trace, finish: Int) {
   }
 
   @finishes += finish
-  @low.add(trace.low_at)
-  @empty.add(trace.empty_at)
+  if trace.low_at is some(position) { @low_at.push(position) }
+  if trace.empty_at is some(position) { @empty_at.push(position) }
 }
 
 // `standings` has the team's standing in each race, in order. It's empty if the team is incomplete.

@@ -10,8 +10,7 @@ test "the totals are those of the races that the race command shows, across batc
   cleo = totals.runners[2]
   traces = singly.map(race => race.outcome.traces[5])
   expect cleo.times.last() == traces.sum(trace => trace.finish_time())
-  lows = traces.filter_map(trace => trace.low_at)
-  expect cleo.low == Occurrences { count: lows.size, positions: lows.sum() }
+  expect cleo.low_at == traces.filter_map(trace => trace.low_at)
 }
 
 test "the totals say how often a runner ran out, and where" {
@@ -20,8 +19,7 @@ test "the totals say how often a runner ran out, and where" {
     .filled_by(5, at => results.run_plans(entered, 7, at + 1)[1])
     .filter_map(race => race.outcome.traces[5].empty_at)
   expect not empties.is_empty()
-  expect run(entered, 7, 5)[1].runners[2].empty
-    == Occurrences { count: empties.size, positions: empties.sum() }
+  expect run(entered, 7, 5)[1].runners[2].empty_at == empties
 }
 
 const invitational: Str = embed "../examples/invitational.json"

@@ -3,7 +3,7 @@
 import unicode
 import ./chart
 import ./comparison { PlanTotals }
-import ./figures { average, percent }
+import ./figures { average, middle_range, percent }
 import ./meet { Meet }
 import ./packs { Plan }
 import ./splits
@@ -40,9 +40,8 @@ fn fitness_table(meet: Meet) -> Text {
 
 // The scores that the middle eight races in ten fall between.
 fn usual_range(plan: PlanTotals) -> Text {
-  scores = plan.standings.map(standing => standing.score).sorted()
-  tail = scores.size / 10
-  "{scores[tail]}-{scores[scores.size - 1 - tail]}"
+  (lowest, highest) = middle_range(plan.standings.map(standing => standing.score))
+  "{lowest}-{highest}"
 }
 
 // Each plan is set against the first that has a score.

@@ -2,8 +2,8 @@
 
 import unicode
 import ./body { low_percent }
-import ./comparison { Occurrences, PlanTotals, RunnerTotals }
-import ./figures { average, percent }
+import ./comparison { PlanTotals, RunnerTotals }
+import ./figures { average, middle_range, percent }
 import ./meet { Meet }
 import ./pacing { final_sprint }
 import ./units { Unit, meter }
@@ -11,17 +11,19 @@ import ./units { Unit, meter }
 pub const legend: Text = """
   A split is her average time from the start, with the reserve that she has left. The reserve is
   low at {low_percent}%, and runs out if it's empty more than {final_sprint / meter} m from the finish.
+  A range of places covers the middle 80% of the days on which it happened.
 
   """
 
-// Says where it happened on average, and how often if that isn't every time.
-fn where_and_how_often(event: Occurrences, races: Int, unit: Unit) -> Text {
-  if event.count == 0 { return "never" }
-  distance = unit.distance(event.positions / event.count)
-  if event.count == races {
-    distance
+// Says between which places it usually happened, and how often if that isn't every time.
+fn where_and_how_often(positions: [Int], races: Int, unit: Unit) -> Text {
+  if positions.is_empty() { return "never" }
+  (first, last) = middle_range(positions)
+  places = unit.range(first, last)
+  if positions.size == races {
+    places
   } else {
-    "{distance} on {percent(event.count, races)} of days"
+    "{places} on {percent(positions.size, races)} of days"
   }
 }
 
@@ -36,8 +38,8 @@ fn row_for(meet: Meet, runner: RunnerTotals, races: Int) -> List<Text> {
   row + [
     units.clock(runner.times[meet.reading_at(meet.setup.course.length)] / races),
     average(runner.finishes, races),
-    where_and_how_often(runner.low, races, meet.unit),
-    where_and_how_often(runner.empty, races, meet.unit),
+    where_and_how_often(runner.low_at, races, meet.unit),
+    where_and_how_often(runner.empty_at, races, meet.unit),
   ]
 }
 

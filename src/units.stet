@@ -98,9 +98,16 @@ pub table Unit | millimeters: Int {
   km           | kilometer
 }
 
+fn Unit.figure(self, millimeters: Int) -> Text {
+  (F64(millimeters) / F64(@millimeters)).to_fixed(2)
+}
+
 // Such as "2.48 mi".
-pub fn Unit.distance(self, millimeters: Int) -> Text {
-  "{(F64(millimeters) / F64(@millimeters)).to_fixed(2)} {@name}"
+pub fn Unit.distance(self, millimeters: Int) -> Text { "{@figure(millimeters)} {@name}" }
+
+// Such as "0.88-1.09 mi", or just one figure if both ends print alike.
+pub fn Unit.range(self, from: Int, to: Int) -> Text {
+  if @figure(from) == @figure(to) { @distance(to) } else { "{@figure(from)}-{@distance(to)}" }
 }
 
 // Such as "6:42/mi", for a speed in millimeters a second.

@@ -42,3 +42,8 @@ test "distances and paces are in the report's unit" {
   expect (Unit.mi.distance(5 * kilometer), Unit.km.distance(mile)) == ("3.11 mi", "1.61 km")
   expect (Unit.mi.pace(4000), Unit.km.pace(4000)) == ("6:42/mi", "4:10/km")
 }
+
+test "a range has one figure if its ends print alike" {
+  expect Unit.km.range(996 * meter, 1004 * meter) == "1.00 km"
+  expect Unit.km.range(1004 * meter, 1006 * meter) == "1.00-1.01 km"
+}

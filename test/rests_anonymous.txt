@@ -16,6 +16,7 @@ Everyone scores best, 1.00 points lower than Rest two on average.
 
 A split is her average time from the start, with the reserve that she has left. The reserve is
 low at 20%, and runs out if it's empty more than 50 m from the finish.
+A range of places covers the middle 80% of the days on which it happened.
 
 Target splits: Rest two
 Runner       1 km       2 km        3 km  Finish  Overall  Reserve low at  Runs out at

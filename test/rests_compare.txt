@@ -17,6 +17,7 @@ Together and No Dara score best, and are too close to call from these races.
 
 A split is her average time from the start, with the reserve that she has left. The reserve is
 low at 20%, and runs out if it's empty more than 50 m from the finish.
+A range of places covers the middle 80% of the days on which it happened.
 
 Target splits: Together
 Runner       1 mi  Finish  Overall  Reserve low at  Runs out at

@@ -15,18 +15,19 @@ Too few races to name a best plan: run at least 30.
 
 A split is her average time from the start, with the reserve that she has left. The reserve is
 low at 20%, and runs out if it's empty more than 50 m from the finish.
+A range of places covers the middle 80% of the days on which it happened.
 
 Target splits: Own pace
 Runner       1 mi  Finish  Overall  Reserve low at  Runs out at
-Ada     6:07  13%    7:28      2.4  0.86 mi         never
-Bea     6:25  13%    7:50      4.5  0.86 mi         never
-Cleo    6:56  12%    8:27      6.9  0.85 mi         never
+Ada     6:07  13%    7:28      2.4  0.81-0.89 mi    never
+Bea     6:25  13%    7:50      4.5  0.79-0.89 mi    never
+Cleo    6:56  12%    8:27      6.9  0.78-0.90 mi    never
 
 Target splits: Pack
 Runner       1 mi  Finish  Overall  Reserve low at  Runs out at
-Ada     6:15  29%    7:28      2.4  1.07 mi         never
-Bea     6:24  26%    7:42      4.0  1.05 mi         never
-Cleo    6:44  13%    8:15      6.8  0.87 mi         never
+Ada     6:15  29%    7:28      2.4  1.00-1.11 mi    never
+Bea     6:24  26%    7:42      4.0  1.01-1.10 mi    never
+Cleo    6:44  13%    8:15      6.8  0.82-0.91 mi    never
 
 Average reserve from start to finish (· is low)
 Hills     ▁▁▁▂▂▂▃▃▃▄▄▄▅▅▅▆▆▆▇▇▇███████▇▇▇▆▆▆▅▅▅▄▄▄▃▃▃▂▂▂▁▁▁▁

@@ -17,16 +17,17 @@ Suggested 2 scores best, 0.60 points lower than suggested on average.
 
 A split is her average time from the start, with the reserve that she has left. The reserve is
 low at 20%, and runs out if it's empty more than 50 m from the finish.
+A range of places covers the middle 80% of the days on which it happened.
 
 Target splits: suggested
 Runner       1 mi  Finish  Overall  Reserve low at  Runs out at
 Ada     6:50 >99%   12:20      2.0  1.79 mi         never
-Bea     6:50  50%   13:41      3.6  1.59 mi         never
+Bea     6:50  50%   13:41      3.6  1.55-1.64 mi    never
 
 Target splits: Suggested 2
 Runner       1 mi  Finish  Overall  Reserve low at  Runs out at
-Ada     5:58  50%   11:52      1.4  1.59 mi         never
-Bea     6:54  49%   13:45      3.6  1.59 mi         never
+Ada     5:58  50%   11:52      1.4  1.56-1.63 mi    never
+Bea     6:54  49%   13:45      3.6  1.55-1.64 mi    never
 
 Average reserve from start to finish (· is low)
 Hills        ▁▁▁▁▁▁▁▁▁▁▁▁▁▁▁▁▁▁▁▁▁▁▁▁▁▁▁▁▁▁▁▁▁▁▁▁▁▁▁▁▁▁▁▁▁▁▁▁▁▁

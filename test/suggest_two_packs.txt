@@ -20,22 +20,23 @@ Too few races to name a best plan: run at least 30.
 
 A split is her average time from the start, with the reserve that she has left. The reserve is
 low at 20%, and runs out if it's empty more than 50 m from the finish.
+A range of places covers the middle 80% of the days on which it happened.
 
 Target splits: Own pace
 Runner      800 m     1600 m  Finish  Overall  Reserve low at  Runs out at
-#1      4:03  58%  8:04  19%   14:53      9.9  1.54 km         never
-#2      3:29  58%  6:56  20%   12:47      3.2  1.58 km         never
-#3      4:03  59%  8:05  19%   14:59     10.6  1.57 km         never
-#4      3:29  59%  6:58  20%   12:51      4.1  1.61 km         never
-#5      4:03  60%  8:04  20%   14:59     10.8  1.61 km         never
+#1      4:03  58%  8:04  19%   14:53      9.9  1.48-1.65 km    never
+#2      3:29  58%  6:56  20%   12:47      3.2  1.38-1.84 km    never
+#3      4:03  59%  8:05  19%   14:59     10.6  1.44-1.68 km    never
+#4      3:29  59%  6:58  20%   12:51      4.1  1.53-1.73 km    never
+#5      4:03  60%  8:04  20%   14:59     10.8  1.50-1.81 km    never
 
 Target splits: Suggested
 Runner      800 m     1600 m  Finish  Overall  Reserve low at  Runs out at
-#1      4:02  58%  8:03  19%   14:53     10.5  1.54 km         never
-#2      3:29  58%  6:57  20%   12:47      3.7  1.58 km         never
-#3      4:02  90%  8:04  79%   14:25      7.1  2.79 km         never
-#4      3:30  94%  6:57  85%   12:18      1.3  2.81 km         never
-#5      4:02  60%  8:03  20%   14:58     11.4  1.61 km         never
+#1      4:02  58%  8:03  19%   14:53     10.5  1.48-1.66 km    never
+#2      3:29  58%  6:57  20%   12:47      3.7  1.38-1.84 km    never
+#3      4:02  90%  8:04  79%   14:25      7.1  2.74-2.86 km    never
+#4      3:30  94%  6:57  85%   12:18      1.3  2.80-2.86 km    never
+#5      4:02  60%  8:03  20%   14:58     11.4  1.50-1.81 km    never
 
 Average reserve from start to finish (· is low)
 Hills      ▁▁▁▁▁▁▁▁▁▁▁▁▁▁▁▁▁▁▁▁▁▁▁▁▁▁▁▁▁▁▁▁▁▁▁▁▁▁▁▁▁▁▁▁▁▁▁▁▁▁
