@@ -484,18 +484,10 @@ const long_climb_dual = over_long_climb("""
   """)
 
 const long_climb_report: Str = embed "../test/long_climb_compare.txt"
-const example_report: Str = embed "../test/example_compare.txt"
 
 test "compare gives the range of places where a reserve gets low or runs out" with scenarios {
   with_meet(long_climb_dual, () => {
     expect run_command("compare meet.json --races 40")
       == CommandResult { stdout: long_climb_report }
-  })
-}
-
-test "in the example, Chase Ada scores best, and Bea runs out near the first mile" with scenarios {
-  set_time_limit(120s)
-  with_meet(invitational, () => {
-    expect run_command("compare meet.json") == CommandResult { stdout: example_report }
   })
 }

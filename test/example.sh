@@ -3,6 +3,10 @@
 set -eu
 meet="$(dirname "$0")/../examples/invitational.json"
 
+# Chase Ada scores best, and Bea runs out near the first mile.
+"$PROGRAM" compare "$meet" > report
+diff "$(dirname "$0")/example_compare.txt" report
+
 # The report is the same on one core as on many.
 "$PROGRAM" compare "$meet" --races 100 > many
 STET_CORES=1 "$PROGRAM" compare "$meet" --races 100 > one
