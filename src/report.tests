@@ -33,6 +33,14 @@ test "of three plans, each is set against the first, and the verdict is on the b
     == "Other scores best, 3.00 points lower than Pack on average.\n"
 }
 
+test "a third plan that's steadily worse doesn't make a winner of two that are too close to call" {
+  totals = [thirty(30, 60), thirty(27, 66), thirty(31, 61)]
+  expect verdict(resting([[], []]), totals[..2], 30)
+    == "A and B score best, and are too close to call from these races.\n"
+  expect verdict(resting([[], [], []]), totals, 30)
+    == "A scores lowest, but it and B are too close to call from these races.\n"
+}
+
 type Handful = Int where 1 <= it < 30
 
 test "no report of a handful of races ranks the plans, however far apart they are" (

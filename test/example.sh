@@ -18,6 +18,12 @@ grep -v '"wind"' "$meet" > calm.json
 "$PROGRAM" compare calm.json --races 100 > calm
 awk '/^Own pace +[0-9]/ { own = $3 } /^Team pack +[0-9]/ { pack = $3 } END { exit !(own > 0 && pack > own + 3) }' calm
 
+# A close runner-up that's steadily worse doesn't make a winner of one of two plans that are level.
+sed -e 's/12 mph/11 mph/' -e '/Team pack/s/1 mi/1100 m/' -e '/Middle pack/d' \
+  -e '/Chase Ada/s/{.*/{"name": "Rest Gwen", "rests": ["Gwen"]}/' "$meet" > close.json
+"$PROGRAM" compare close.json > close
+diff "$(dirname "$0")/example_too_close.txt" close
+
 # Each printed score is the sum of the places printed for that team's runners.
 "$PROGRAM" race "$meet" --number 3 > sheet
 awk -F '  +' '
