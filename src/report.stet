@@ -77,8 +77,31 @@ fn score_table(meet: Meet, totals: [PlanTotals], races: Int) -> Text {
 // A handful of days can agree by chance, and then the margin for chance is itself too small.
 const least_races = 30
 
+// It has a score, and leads every other plan that has one by more than chance.
+spec fn is_clear_winner(totals: [PlanTotals], best: Int) -> Bool {
+  totals.get(best) is some(winner) and winner.has_score() and every at, other in totals {
+    if at != best and other.has_score() {
+      winner.standings.size == other.standings.size
+        and winner.standings.sum(standing => standing.score)
+          <= other.standings.sum(standing => standing.score)
+        and if comparison.difference(winner.standings, other.standings) returns change {
+          change.is_beyond_chance()
+        }
+    }
+  }
+}
+
 // Sets the plan with the lowest average score against the next lowest.
 fn verdict(meet: Meet, totals: [PlanTotals], races: Int) -> Text {
+  // Either it says that plans are too close to call, or it names one that leads every other.
+  claim if races >= 30 and totals.count(plan => plan.has_score()) > 1 {
+    result.ends_with(" too close to call from these races.\n") or any best in 0..totals.size {
+      is_clear_winner(totals, best)
+        and meet.plans.get(best) is some(plan)
+        and result.starts_with(plan.name)
+    }
+  }
+
   if totals.size == 1 { return "Add a second plan to compare with this one.\n" }
   ranked = List
     .filled_by(totals.size, at => at)

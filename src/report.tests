@@ -157,3 +157,38 @@ test "whoever the plans rest, just those that start enough have a score, and all
       == (plan.rests.size > 1 and not complete.is_empty())
   }
 }
+
+// A plan's scores over thirty races, as its three scores that take turns. None has no score.
+type Points = Int where 20 <= it <= 26
+type ScoredPlans = List<(Points, Points, Points)?> where 2 <= it.size <= 4
+
+// Whether the mean lead is over two standard errors. Both are squared, and scaled to whole numbers.
+fn leads_by_hand(plan: PlanTotals, other: PlanTotals) -> Bool {
+  leads = List.filled_by(30, race => other.standings[race].score - plan.standings[race].score)
+  total = leads.sum()
+  total > 0 and total * total * 30 * 29 > 4 * leads.sum(lead => (30 * lead - total).pow(2))
+}
+
+test "a plan is called best just when it leads every other, or else the first that's close is named" (
+  plans: ScoredPlans,
+) {
+  totals = plans.map(plan => {
+    (first, second, third) = plan else return no_score
+    scoring(List.filled_by(30, race => [first, second, third][race % 3]))
+  })
+
+  entered = resting([[], [], [], []])
+  ranked = List
+    .filled_by(plans.size, at => at)
+    .filter(at => plans[at] is not none)
+    .sorted_by(at => (totals[at].total_score(), at))
+  [lowest, runner_up, ..] = ranked else return
+  (name, line) = (entered.plans[lowest].name, verdict(entered, totals, 30))
+  close = ranked[1..].first_where(at => not leads_by_hand(totals[lowest], totals[at]))
+  expect line.starts_with(match close {
+    none => "{name} scores best, "
+    some(at) if at == runner_up =>
+      "{name} and {entered.plans[at].name} score best, and are too close"
+    some(at) => "{name} scores lowest, but it and {entered.plans[at].name} are too close"
+  })
+}
