@@ -34,6 +34,7 @@
     any course.
 20. Every place printed for a reserve getting low or running out is one where that happened in some
     race.
+21. No plan is called best while another is too close to it to call.
 
 ## Other rules that a user would notice
 - The meet file supplies the scoring and tiebreak rules, and has to state them.
@@ -80,8 +81,11 @@
 - "Reserve low at" and "Runs out at" are where it first happened in a race. Of the n days on which it
   did, the n/10 earliest and the n/10 latest are dropped, rounding down, and the range runs from the
   first to the last that remain. If they print alike, there's one figure.
-- "Usually" is the range of the middle 80% of scores. The best two plans are too close to call if
-  their day-by-day difference is within two standard errors.
+- "Usually" is the range of the middle 80% of scores. Two plans are too close to call if their
+  day-by-day difference is within two standard errors.
+- The plan with the lowest average is called best only if it leads every other scoring plan by more
+  than that. If not, the verdict names the first that it doesn't, from the lowest average up, with
+  equals in my order. The runner-up and it "score best". Beside a later one, it "scores lowest".
 - `suggest` ranks our runners as for a default pacer, by their usual time over the course's length on
   the flat, with equals in file order. It packs only as many as the scorers and displacers together.
 - The search starts with no packs, and runs the next seed's races, or seed 0's after the largest. In

@@ -91,7 +91,7 @@ spec fn is_clear_winner(totals: [PlanTotals], best: Int) -> Bool {
   }
 }
 
-// Sets the plan with the lowest average score against the next lowest.
+// Sets the plan with the lowest average score against each of the others, from the lowest up.
 fn verdict(meet: Meet, totals: [PlanTotals], races: Int) -> Text {
   // Either it says that plans are too close to call, or it names one that leads every other.
   claim if races >= 30 and totals.count(plan => plan.has_score()) > 1 {
@@ -114,12 +114,26 @@ fn verdict(meet: Meet, totals: [PlanTotals], races: Int) -> Text {
   }
 
   (best_name, next_name) = (meet.plans[best].name, meet.plans[next].name)
-  change = comparison.difference(totals[best].standings, totals[next].standings)
-  if not change.is_beyond_chance() {
+  close = ranked[1..].first_where(at => {
+    not comparison.difference(totals[best].standings, totals[at].standings).is_beyond_chance()
+  })
+
+  if close == next {
     return "{best_name} and {next_name} score best, and are too close to call from these races.\n"
   }
 
-  "{best_name} scores best, {change.mean.abs().to_fixed(2)} points lower than {next_name} on average.\n"
+  if close is some(later) {
+    return "{best_name} scores lowest, but it and {meet.plans[later].name} are too close to call from these races.\n"
+  }
+
+  prove every at, plan in totals {
+    if at != best and plan.has_score() { ranked[1..].has(at) }
+  }
+
+  prove every at in ranked { totals[best].total_score() <= totals[at].total_score() }
+  prove is_clear_winner(totals, best)
+  lead = comparison.difference(totals[next].standings, totals[best].standings).mean
+  "{best_name} scores best, {lead.to_fixed(2)} points lower than {next_name} on average.\n"
 }
 
 fn why_no_scores(meet: Meet) -> Text {

@@ -24,7 +24,7 @@ test "the verdict names the lower score, unless chance could explain it" {
   expect verdict(entered, [thirty(30, 60)], 30).starts_with("Add a second plan")
 }
 
-test "of three plans, each is set against the first, and the verdict is on the best two" {
+test "of three plans, each is set against the first, and the lead is over the runner-up" {
   entered =
     meet.read(small_meet_with(`{"name": "Own pace"}`, `{"name": "Own pace"}, {"name": "Other"}`))
   totals = [thirty(30, 60), thirty(20, 50), thirty(23, 53)]
