@@ -1,3 +1,4 @@
+import random
 import ./helpers { small_meet, small_meet_with }
 
 test "the totals are those of the races that the race command shows, across batches" {
@@ -49,4 +50,16 @@ test "plans are compared day by day, so a steady gain shows through days that va
 test "one race, or no difference at all, settles nothing" {
   expect not difference(scoring([15]), scoring([50])).is_beyond_chance()
   expect not difference(scoring([30, 40]), scoring([30, 40])).is_beyond_chance()
+}
+
+// These add up to 20 and their squares to 110, so the mean is 2/3 and its standard error is 1/3.
+test "a lead of exactly two standard errors isn't beyond chance, in any order of the days" (
+  seed: Int,
+) {
+  var leads: List<Int> = [5, 5, 5, 2, 2, 2, 2, 2, 1, 1, 1, -1, -1, -1, -1, -2, -2]
+  leads.grow_to(30, 0)
+  var rng = random.new(seed)
+  rng.shuffle(edit leads)
+  level = scoring(List.filled(30, 50))
+  expect not difference(scoring(leads.map(lead => 50 - lead)), level).is_beyond_chance()
 }
