@@ -113,25 +113,23 @@ pub fn PlanTotals.has_score(self) -> Bool { not @standings.is_empty() }
 
 pub fn PlanTotals.total_score(self) -> Int { @standings.sum(standing => standing.score) }
 
-// How a plan's score differs from another's on the same days. Negative is better. `margin` is two
-// standard errors of the mean, and is none after a single race.
-pub data Difference { mean: F64, margin: F64?, better_days: Int, worse_days: Int }
+// How a plan's score differs from another's on the same days. Negative is better. It's beyond
+// chance if the mean is more than two standard errors from zero, which it never is after a single
+// race.
+pub data Difference { mean: F64, is_beyond_chance: Bool, better_days: Int, worse_days: Int }
 
 pub fn difference(plan: [Standing], other: [Standing]) -> Difference {
   require plan.size == other.size and plan.size > 0
 
   changes = List.filled_by(plan.size, race => plan[race].score - other[race].score)
-  count = F64(changes.size)
-  mean = F64(changes.sum()) / count
-  squares = changes.sum(change => (F64(change) - mean).powi(2))
+  (count, total) = (i128(changes.size), i128(changes.sum()))
+  squares = i128(changes.sum(change => change * change))
   Difference {
-    mean,
-    margin: if changes.size > 1 { 2.0 * (squares / (count - 1.0) / count).sqrt() } else { none },
+    mean: F64(changes.sum()) / F64(changes.size),
+
+    // That's `mean² > 4 * variance / count` in whole numbers, so that rounding can't decide it.
+    is_beyond_chance: total * total * (count - 1) > 4 * (count * squares - total * total),
     better_days: changes.count(change => change < 0),
     worse_days: changes.count(change => change > 0),
   }
-}
-
-pub fn Difference.is_beyond_chance(self) -> Bool {
-  @margin is some(margin) and @mean.abs() > margin
 }

@@ -41,15 +41,19 @@ fn scoring(scores: [Int]) -> List<Standing> { scores.map(score => Standing { sco
 
 test "plans are compared day by day, so a steady gain shows through days that vary widely" {
   steady = difference(scoring([29, 58, 89]), scoring([30, 60, 90]))
-  expect (steady.better_days, steady.worse_days) == (3, 0) and steady.is_beyond_chance()
+  expect (steady.better_days, steady.worse_days) == (3, 0) and steady.is_beyond_chance
   mixed = difference(scoring([27, 61]), scoring([30, 60]))
-  expect mixed == Difference { mean: -1.0, margin: 4.0, better_days: 1, worse_days: 1 }
-  expect not mixed.is_beyond_chance()
+  expect mixed == Difference { mean: -1.0, is_beyond_chance: false, better_days: 1, worse_days: 1 }
+}
+
+test "leads of 2 and 6 are right on the margin for chance, and 3 and 7 are beyond it" {
+  expect not difference(scoring([20, 30]), scoring([22, 36])).is_beyond_chance
+  expect difference(scoring([20, 30]), scoring([23, 37])).is_beyond_chance
 }
 
 test "one race, or no difference at all, settles nothing" {
-  expect not difference(scoring([15]), scoring([50])).is_beyond_chance()
-  expect not difference(scoring([30, 40]), scoring([30, 40])).is_beyond_chance()
+  expect not difference(scoring([15]), scoring([50])).is_beyond_chance
+  expect not difference(scoring([30, 40]), scoring([30, 40])).is_beyond_chance
 }
 
 // These add up to 20 and their squares to 110, so the mean is 2/3 and its standard error is 1/3.
@@ -61,5 +65,5 @@ test "a lead of exactly two standard errors isn't beyond chance, in any order of
   var rng = random.new(seed)
   rng.shuffle(edit leads)
   level = scoring(List.filled(30, 50))
-  expect not difference(scoring(leads.map(lead => 50 - lead)), level).is_beyond_chance()
+  expect not difference(scoring(leads.map(lead => 50 - lead)), level).is_beyond_chance
 }

@@ -85,7 +85,7 @@ spec fn is_clear_winner(totals: [PlanTotals], best: Int) -> Bool {
         and winner.standings.sum(standing => standing.score)
           <= other.standings.sum(standing => standing.score)
         and if comparison.difference(winner.standings, other.standings) returns change {
-          change.is_beyond_chance()
+          change.is_beyond_chance
         }
     }
   }
@@ -115,7 +115,7 @@ fn verdict(meet: Meet, totals: [PlanTotals], races: Int) -> Text {
 
   (best_name, next_name) = (meet.plans[best].name, meet.plans[next].name)
   close = ranked[1..].first_where(at => {
-    not comparison.difference(totals[best].standings, totals[at].standings).is_beyond_chance()
+    not comparison.difference(totals[best].standings, totals[at].standings).is_beyond_chance
   })
 
   if close == next {

@@ -48,7 +48,7 @@ fn Showing.is_safe(self, unpacked: Showing, risk: Risk, races: Int) -> Bool {
 }
 
 fn Showing.beats(self, other: Showing) -> Bool {
-  @total() < other.total() and comparison.difference(@standings, other.standings).is_beyond_chance()
+  @total() < other.total() and comparison.difference(@standings, other.standings).is_beyond_chance
 }
 
 // Adds each entrant in turn to the chosen packs, and returns the positions of those that are safe,

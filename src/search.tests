@@ -121,7 +121,7 @@ fn ModelSearch.choose(self) -> List<ModelPack> {
   while @best(chosen, @best(chosen, open, 20, 10), 100, 1) is [winner] {
     change =
       comparison.difference(@race(chosen + [winner], 100).standings, @race(chosen, 100).standings)
-    if change.mean > 0.0 or not change.is_beyond_chance() { break }
+    if change.mean > 0.0 or not change.is_beyond_chance { break }
     chosen.push(winner)
     open.retain(pack => @runners(pack).all(id => not @runners(winner).has(id)))
   }
