@@ -491,3 +491,52 @@ test "compare gives the range of places where a reserve gets low or runs out" wi
       == CommandResult { stdout: long_climb_report }
   })
 }
+
+// Ada and Bea on a flat 2 km to the north, with no variation. `fields` has the scoring and plans.
+fn steady_pair(times: (Str, Str), fields: Str, rivals: Str = "") -> Text {
+  """
+    \{"our_team": "North", {fields},
+    "variation": \{"speed_percent": 0, "reserve_percent": 0},
+    "course": \{"profile": [
+      \{"at": "0 m", "elevation": "0 m", "heading": "N"}, \{"at": "2 km", "elevation": "0 m"}
+    ]},
+    "teams": [\{"name": "North", "runners": [{named([("Ada", times.0), ("Bea", times.1)])}]}{rivals}]}
+    """
+}
+
+fn together_until(until: Str) -> Text {
+  steady_pair(("19:40", "20:20"), """
+    "scoring": \{"scorers": 1, "displacers": 0, "tiebreaks": []},
+    "plans": [\{"name": "Together", "packs": [\{"until": "{until}"}]}]
+    """)
+}
+
+test "a pack of one meter is a mistake" with scenarios {
+  command = each("compare", "race", "suggest")
+  with_meet(together_until("1 m"), () => {
+    expect run_command("{command} meet.json") == refusal(
+      `a pack in plan "Together" ends at 1 m, but has to last at least 100 m or the whole race, and end no later than the finish at 2 km`
+    )
+  })
+}
+
+test "a pack of 100 m is raced" with scenarios {
+  with_meet(together_until("100 m"), () => {
+    expect rows_of(run_command("race meet.json").stdout)[6..]
+      == ["1 1 Ada North 7:22.5", "2 - Bea North 7:37.0"]
+  })
+}
+
+const suggested_past_short_split: Str = embed "../test/suggest_no_short_pack.txt"
+
+test "suggest doesn't end a pack at a split that's short of 100 m" with scenarios {
+  fields = """
+    "wind": \{"speed": "10 mph", "from": "N"}, "splits": ["50 m", "1 km"],
+    "scoring": \{"scorers": 2, "displacers": 0, "tiebreaks": []}, "plans": [\{"name": "Own pace"}]
+    """
+  south = ", " + anonymous_team("South", ["20:07", "20:10"])
+  with_meet(steady_pair(("20:05", "20:09"), fields, south), () => {
+    expect run_command("suggest meet.json --races 30")
+      == CommandResult { stdout: suggested_past_short_split }
+  })
+}
