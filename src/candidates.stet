@@ -18,6 +18,8 @@ fn ranking(meet: Meet) -> List<Int> {
 // Lists them in the order that settles equal totals: the one that ends sooner, then the smaller
 // one, then the one with faster runners, then the faster pacer.
 pub fn list(meet: Meet) -> List<Candidate> {
+  claim every candidate in result { meet.allows_pack_until(candidate.until.millimeters) }
+
   ranked = ranking(meet)
   var candidates = List<Candidate>()
   for until in meet.splits + [meet.setup.course.finish()] {

@@ -59,6 +59,10 @@ pub spec fn Meet.has_enough(self, team: Int, plan: Plan) -> Bool {
   plan.starters(@runners.size).count(id => @runners[id].team == team) >= @rules.scorers
 }
 
+pub spec fn Meet.allows_pack_until(self, until: Int) -> Bool {
+  until >= 100 * meter or until == @setup.course.length
+}
+
 pub fn Meet.our_runners(self) -> List<Int> {
   List.filled_by(@runners.size, id => id).filter(id => @runners[id].team == @our_team)
 }
@@ -288,6 +292,13 @@ pub fn read(text: Str) -> Meet {
   // No plan rests a rival, or has a runner that it rests in a pack.
   claim if succeeds {
     every plan in result.plans { result.rests_soundly(plan) }
+  }
+
+  // Every pack lasts 100 m or more, or else the whole race.
+  claim if succeeds {
+    every plan in result.plans {
+      every pack in plan.packs { result.allows_pack_until(pack.until) }
+    }
   }
 
   file = decode(text)

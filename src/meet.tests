@@ -273,3 +273,22 @@ test "a rested runner can't be named in a pack, even just as its pacer" {
   expect complaint_about(resting(`"Cleo"`, pack))
     == `plan "Pack" rests Cleo, but names her in a pack`
 }
+
+type Meters = Decimal(3)
+
+// These are in millimeters, on and around the limit.
+const short_lengths = [1, 1000, 50_000, 99_999, 100_000, 100_001, 150_000]
+
+test "a pack is refused as too short just when it ends before 100 m, and not at the finish" {
+  (until, finish) = (each(short_lengths), each(short_lengths))
+  (end, line) = (Meters.units(until), Meters.units(finish))
+  complained = complaint_about("""
+    \{"our_team": "A", "scoring": \{"scorers": 1, "displacers": 0, "tiebreaks": []},
+    "course": \{"profile": [\{"at": "0 m", "elevation": "0 m"}, \{"at": "{line} m", "elevation": "0 m"}]},
+    "teams": [\{"name": "A", "runners": [\{"trials": ["5 km in 20:00"]}, \{"trials": ["5 km in 21:00"]}]}],
+    "plans": [\{"name": "Brief", "packs": [\{"until": "{end} m"}]}]}
+    """)
+  is_short = until < 100_000 and until != finish
+  expect (complained.contains(`"Brief"`) and complained.contains("at least 100 m")) == is_short
+  expect (complained == "accepted") == (not is_short and until <= finish)
+}
