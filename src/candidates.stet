@@ -23,6 +23,7 @@ pub fn list(meet: Meet) -> List<Candidate> {
   ranked = ranking(meet)
   var candidates = List<Candidate>()
   for until in meet.splits + [meet.setup.course.finish()] {
+    if meet.is_too_short_for_pack(until) { continue }
     for size in 2..=ranked.size {
       for first in 0..=ranked.size - size {
         runners = ranked[first..first + size]

@@ -1,4 +1,4 @@
-import ./helpers { small_meet, small_meet_with }
+import ./helpers { short_meet, small_meet, small_meet_with }
 
 // Such as "Ada Bea behind Bea to 1 mi".
 fn described(text: Str) -> List<Text> {
@@ -29,6 +29,15 @@ test "an end is tried once, spelled as in the splits table or as the profile's f
   var ends = list(meet.read(text)).map(candidate => candidate.until.written)
   ends.dedup()
   expect ends == ["500 m", "1km", "2 km"]
+}
+
+test "a split is only tried as an end from 100 m, but a finish that's sooner still is" {
+  text = small_meet_with(`"wind"`, `"splits": ["99.999 m", "100 m"], "wind"`)
+  expect Set.of(list(meet.read(text)).map(candidate => candidate.until.written)).keys()
+    == ["100 m", "2 km"]
+
+  dash = short_meet([228, 232], scorers: 2).replace("300 m", "30 m").replace("600 m", "60 m")
+  expect described(dash) == ["#1 #2 behind #1 to 60 m", "#1 #2 behind #2 to 60 m"]
 }
 
 test "runners are ranked fastest first, with equals in file order" {

@@ -63,6 +63,13 @@ pub spec fn Meet.allows_pack_until(self, until: Int) -> Bool {
   until >= 100 * meter or until == @setup.course.length
 }
 
+const shortest_pack = 100 * meter
+
+// A pack that ends so soon is likely a slip, such as "1 m" for "1 mi".
+pub fn Meet.is_too_short_for_pack(self, until: Length) -> Bool {
+  until.millimeters < shortest_pack and until.millimeters != @setup.course.length
+}
+
 pub fn Meet.our_runners(self) -> List<Int> {
   List.filled_by(@runners.size, id => id).filter(id => @runners[id].team == @our_team)
 }
@@ -181,18 +188,29 @@ fn Meet.find_starter(self, name: Str, plan: Str, rests: [Int]) -> Int {
   id
 }
 
+fn Meet.check_pack_end(self, until: Length, plan: Str) {
+  if @is_too_short_for_pack(until) {
+    fail Mistake {
+      message: "a pack in plan \"{plan}\" ends at {until}, but has to last at least {shortest_pack / meter} m or the whole race, and end no later than the finish at {@setup.course.finish()}",
+    }
+  }
+
+  check_on_course("a pack in plan \"{plan}\" ends", until, @setup.course)
+}
+
 fn Meet.read_pack(self, entry: PackEntry, plan: Str, rests: [Int]) -> Pack {
   claim if succeeds {
     every id in rests { not result.members.has(id) and result.pacer != id }
   }
 
-  check_on_course("a pack in plan \"{plan}\" ends", entry.until, @setup.course)
+  @check_pack_end(entry.until, plan)
   members = if entry.runners is some(names) {
     names.map(name => @find_starter(name, plan, rests))
   } else {
     @our_starters(rests)
   }
 
+  prove every id in members { not rests.has(id) }
   if members.size < 2 {
     fail Mistake { message: "a pack in plan \"{plan}\" needs at least two runners" }
   }

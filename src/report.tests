@@ -65,7 +65,7 @@ table Edge           | piece: Str                       | replacement: Str {
   cliff              | `"20 m"`                         | `"-500 m"`
   all_single_file    | `"from": "300 m", "to": "400 m"` | `"from": "0 m", "to": "2 km"`
   pack_to_the_line   | `"until": "1 km"`                | `"until": "2 km", "pacer": "Ada"`
-  pack_for_a_step    | `"Own pace"}`                    | `"Brief", "packs": [{"until": "0.001 m"}]}`
+  briefest_pack      | `"Own pace"}`                    | `"Brief", "packs": [{"until": "100 m"}]}`
   walker             | "5 km in 22:00"                  | "1600 m in 46:40"
   flier              | "5 km in 17:30"                  | "6.7 km in 16:40"
   tiny_reserve       | "5 km in 20:30"                  | `1601 m in 6:40", "3201 m in 13:20`
