@@ -540,3 +540,14 @@ test "suggest doesn't end a pack at a split that's short of 100 m" with scenario
       == CommandResult { stdout: suggested_past_short_split }
   })
 }
+
+test "a watch's decimals are accepted" with scenarios {
+  profile = `"100 m", "heading": "N"}, {"at": "1.24274238447467 mi", "elevation": "102.4000015 m"}`
+  text = flat_meet("3 km", `"5 km in 19:40"`)
+    .replace(`"3 km", "elevation": "0 m"`, `"3 km", "elevation": "-0.30000000000000004 ft"`)
+    .replace(`"0 m"}`, profile)
+    .replace(`"plans"`, `"wind": {"speed": "3.4000000954 m/s", "from": "N"}, "plans"`)
+  with_meet(text, () => {
+    expect run_command("race meet.json") == ada_alone_in("11:34.1")
+  })
+}
