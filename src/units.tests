@@ -19,6 +19,73 @@ test "wind speeds" {
   expect WindSpeed.read(each("-1 mph", "45 mph", "3")) is none
 }
 
+// Each unit's size, in millimeters or in millimeters a second, is `size / per`.
+table Measure | written: Str | size: Int | per: Int {
+  m           | "m"          | 1000      | 1
+  km          | "km"         | 1_000_000 | 1
+  ft          | "ft"         | 3048      | 10
+  yd          | "yd"         | 9144      | 10
+  mi          | "mi"         | 1_609_344 | 1
+  m_s         | "m/s"        | 1000      | 1
+  km_h        | "km/h"       | 1_000_000 | 3600
+  mph         | "mph"        | 44_704    | 100
+}
+
+fn Measure.read(self, number: Str) -> Int? {
+  text = "{number} {@written}"
+  if self is :m_s | :km_h | :mph { WindSpeed.read(text)?.per_second } else { millimeters(text) }
+}
+
+// `top / bottom` by long division, cut off after this many decimals.
+fn long_division(top: Int, bottom: Int, decimals: Int) -> Text {
+  var text = "{top / bottom}.", rest = top % bottom
+  for _ in 0..decimals {
+    text.add_int(rest * 10 / bottom)
+    rest = rest * 10 % bottom
+  }
+
+  text
+}
+
+type Count = Int where 0 <= it < 20_000
+type Hair = Int where 1 <= it <= 9
+
+// They're a tenth of a millimeter from halfway, or as little as a billionth.
+test "with any number of decimals, a length or a wind speed is taken to the nearest millimeter" (
+  measure: Measure,
+  count: Count,
+  hair: Hair,
+  more_decimals: u8,
+) {
+  (parts, decimals) = (10.pow(hair), 8 + hair + Int(more_decimals))
+  halfway = count * parts + parts / 2
+  for (top, nearest) in [(halfway - 1, count), (halfway + 1, count + 1)] {
+    expect measure.read(long_division(top * measure.per, parts * measure.size, decimals)) == nearest
+  }
+}
+
+test "the last of thousands of decimals can decide, and exactly half goes to the even millimeter" {
+  (sign, way) = each(("", 1), ("-", -1))
+  expect millimeters("{sign}0.0025{"0".repeat(6000)}1 m") == 3 * way
+  expect millimeters("{sign}0.0025{"0".repeat(6000)} m") == 2 * way
+  expect millimeters("{sign}0.0034{"9".repeat(6000)} m") == 3 * way
+  expect millimeters("{sign}0.0035 m") == 4 * way
+}
+
+test "a number may have a sign, a bare point or an exponent" {
+  expect ["+1 m", ".5 m", "5. m", "1e3 m", "1.0240000153E2 m", "5.5e-17 m", "1e-999 mi"].map(
+    text => millimeters(text)
+  ) == [1000, 500, 5000, 1_000_000, 102_400, 0, 0]
+  expect millimeters(each(". m", "1.2.3 m", "1,5 m", "1e m", "1e999 m", "1e-99999999999 m")) is none
+}
+
+test "the limits apply to the nearest millimeter" {
+  expect millimeters("1000.0000004 km") == 1000 * kilometer
+  expect millimeters("1000.0000006 km") is none
+  expect WindSpeed.read("20.0004999999 m/s")?.per_second == 20_000
+  expect WindSpeed.read("20.0005000001 m/s") is none
+}
+
 test "a time is minutes and seconds" {
   expect read_time("19:42") == 1_182_000
   expect read_time("5:31.4") == 331_400
