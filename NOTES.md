@@ -48,6 +48,8 @@
 - Where a trial has to be as long as the course, the message gives that length as the file spells it,
   such as "at least 0.5 mi".
 - A slope over 50%, a wind over 20 m/s and a length over 1000 km are refused.
+- Lengths and wind speeds are rounded before any limit is applied, with an exact half going to the even
+  millimeter, or millimeter a second.
 - Names are compared without regard to case, and a runner can be in only one pack of a plan.
 - A runner's effort is at most 150% of her sustainable speed. Easing off refills the reserve by a
   quarter of the slack. Once it's empty she's held to 90% until a fifth of it is back. It counts as

@@ -1,6 +1,9 @@
 // Lengths, speeds and times as a coach writes and reads them. Inside the program they're whole
 // millimeters and milliseconds.
 
+import big
+import decimal
+
 pub const meter = 1000
 pub const kilometer = 1_000_000
 pub const mile = 1_609_344
@@ -10,16 +13,29 @@ pub const second = 1000
 pub type Millimeters = Int where -1000 * kilometer <= it <= 1000 * kilometer
 pub type Milliseconds = Int where 0 < it <= 1_000_000 * second
 
-type Amount = Decimal(6)
+// The whole number that's nearest to `number * numerator / denominator`. It's only rounded once, so
+// every decimal counts.
+fn nearest(number: decimal.Written, numerator: Int, denominator: Int) -> Int? {
+  // An exponent has up to three digits, as in a Decimal, or its power of ten could fill the memory.
+  if number.exponent.abs() > 999 { return none }
+
+  (digits, scale, ten) = (number.digits(), number.scale(), big.Integer.from_int(10))
+  amount = try big.Integer.parse_decimal(digits, digits.size)
+  top = amount.mul(ten.pow(max(scale, 0)))
+    .mul_int(if number.is_negative { -numerator } else { numerator })
+  bottom = ten.pow(max(-scale, 0)).mul_int(denominator)
+  (try top.div_rounded(bottom, :half_even)).to_int()
+}
 
 // Reads a number and a unit, such as "1.5 mi". Each unit has its name and its size as a fraction.
 fn read_quantity(text: Str, units: [(Str, Int, Int)]) -> Int? {
-  (name, numerator, denominator) = try units.first_where(unit => {
-    text.strip_suffix(unit.0) is some(number) and Amount.read(number.trim_end()) is not none
-  })
+  for (name, numerator, denominator) in units {
+    if text.strip_suffix(name) is some(rest) and decimal.split(rest.trim_end()) is some(number) {
+      return nearest(number, numerator, denominator)
+    }
+  }
 
-  amount = try Amount.read(text.trim_suffix(name).trim_end())
-  amount.units.mul_div(numerator, denominator * 1_000_000, :half_even)
+  none
 }
 
 const length_units: [(Str, Int, Int)] = [
