@@ -1,10 +1,5 @@
 # Notes
 
-## Open questions
-- What should `compare` show for a plan that rests so many that we can't score? I didn't call it a
-  mistake, so it's raced and gets its splits. By rule 2 it has no score, so its row says "incomplete",
-  and it's never called best. If it's the first plan, the others are set against the first that scores.
-
 ## Rules that must always hold
 1. A team's score is exactly the sum of its scorers' places, under the rules that I supplied.
 2. A team with too few finishers gets no score and no team place.
@@ -74,6 +69,7 @@
   pack of nobody, and is refused.
 - Everyone who starts finishes, so a team is incomplete only if it enters too few, or a plan rests too
   many. If ours is, it still gets splits. A plan may even rest everyone.
+- If the first plan rests too many to score, the others are set against the first that scores.
 - If just one of several plans has a team score, the verdict says only that.
 - There are no dead heats. Of two who finish in the same millisecond, the one who was ahead wins, and
   the order off the start line is part of the seeded day.
