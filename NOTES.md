@@ -83,7 +83,8 @@
   day-by-day difference is within two standard errors.
 - The plan with the lowest average is called best only if it leads every other scoring plan by more
   than that. If not, the verdict names the first that it doesn't, from the lowest average up, with
-  equals in my order. The runner-up and it "score best". Beside a later one, it "scores lowest".
+  equals in my order. If that's the runner-up, both "score best". If it's a later one, the plan only
+  "scores lowest".
 - `suggest` ranks our runners as for a default pacer, by their usual time over the course's length on
   the flat, with equals in file order. It packs only as many as the scorers and displacers together.
 - The search starts with no packs, and runs the next seed's races, or seed 0's after the largest. In

@@ -13,8 +13,7 @@ pub data Fitness { sustainable: Sustainable, capacity: Capacity }
 const sprint_percent = 150    // her greatest effort, of her sustainable speed
 const spent_percent = 90      // her greatest effort while she's spent
 const recovered_percent = 20  // she's spent until this much of her reserve is back
-
-pub const low_percent = 20
+pub const low_percent = 20    // her reserve is low with this much of it left, or less
 
 // Only `run` can move a runner, so no plan or traffic rule can get around her reserve.
 pub type Body {

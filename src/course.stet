@@ -17,7 +17,7 @@ pub type Course {
   pub readonly profile: List<Point>,
   pub readonly length: Int,
   pub readonly ground: Ground,
-  pub readonly highest_cost: Cost,
+  pub readonly highest_cost: Cost,  // of any millimeter of it
 }
   claim every section in @ground.sections {
     section.cost <= @highest_cost and section.sheltered_cost <= @highest_cost

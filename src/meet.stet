@@ -59,6 +59,7 @@ pub spec fn Meet.has_enough(self, team: Int, plan: Plan) -> Bool {
   plan.starters(@runners.size).count(id => @runners[id].team == team) >= @rules.scorers
 }
 
+// The rule that the claims hold packs to, kept apart from the code that applies it.
 pub spec fn Meet.allows_pack_until(self, until: Int) -> Bool {
   until >= 100 * meter or until == @setup.course.length
 }
