@@ -1,3 +1,4 @@
+import ./drafts { MeetDraft, NarrowDraft, own_pace, pack, plan }
 import ./helpers { small_meet, small_meet_with }
 import ./scoring { Numbering, Tiebreak }
 
@@ -291,4 +292,54 @@ test "a pack is refused as too short just when it ends before 100 m, and not at 
   is_short = until < 100_000 and until != finish
   expect (complained.contains(`"Brief"`) and complained.contains("at least 100 m")) == is_short
   expect (complained == "accepted") == (not is_short and until <= finish)
+}
+
+// One mistake of each kind in the small meet, in the order that they're reported.
+table Slip           | complaint: Str {
+  bad_unit           | `line 1: "unit"`
+  steep_slope        | "the slope from 0 m to 1 km"
+  backward_narrow    | "a narrow stretch can't run"
+  team_twice         | "Blues appears twice in the teams"
+  unknown_team       | "our_team is Golds"
+  sprint_in_second   | "Cleo of Reds needs a trial of at least 1500 m"
+  sprint_in_last     | "#1 of Greens needs a trial of at least 1500 m"
+  unfit_in_first     | "#2 of Blues has a longer trial"
+  untried_in_first   | "#3 of Blues needs at least one time trial"
+  name_in_first      | "#2 appears twice in Blues"
+  untried_in_second  | "Bea of Reds needs at least one time trial"
+  plan_twice         | "Own pace appears twice in the plans"
+  split_past_finish  | "there's a split at 3 km"
+  rest_of_a_stranger | `plan "Pack" names Zoe`
+  pack_of_a_meter    | `a pack in plan "Pack" ends at 1 m`
+}
+
+fn Slip.make(self, edit draft: MeetDraft) {
+  match self {
+    :bad_unit => draft.unit = "furlong"
+    :steep_slope => draft.course.profile[1].elevation = "600 m"
+    :backward_narrow => draft.course.narrows = [NarrowDraft { from: "9 m", to: "5 m", abreast: 1 }]
+    :team_twice => draft.teams.push(draft.teams[0])
+    :unknown_team => draft.our_team = "Golds"
+    :sprint_in_second => draft.teams[1].runners[2].trials = ["400 m in 1:10"]
+    :sprint_in_last => draft.teams[2].runners[0].trials = ["400 m in 1:10"]
+    :unfit_in_first => draft.teams[0].runners[1].trials = ["1600 m in 7:00", "5 km in 19:00"]
+    :untried_in_first => draft.teams[0].runners[2].trials = []
+    :name_in_first => draft.teams[0].runners[0].name = "#2"
+    :untried_in_second => draft.teams[1].runners[1].trials = []
+    :plan_twice => draft.plans.push(own_pace)
+    :split_past_finish => draft.splits = ["3 km"]
+    :rest_of_a_stranger => draft.plans[1].rests = ["Zoe"]
+    :pack_of_a_meter => draft.plans[1].packs = [pack("1 m")]
+  }
+}
+
+test "of any two mistakes, the one that's earlier in the order is reported" {
+  for at, earlier in Slip.all {
+    for later in Slip.all[at..] {
+      var draft = drafts.small_meet
+      earlier.make(edit draft)
+      later.make(edit draft)
+      expect draft.complaint().starts_with(earlier.complaint)
+    }
+  }
 }

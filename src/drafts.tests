@@ -1,0 +1,101 @@
+// Meet files for the tests, written as values. A draft has the file's fields in the coach's own
+// spelling, so it can hold a mistake, and a field that's none is left out. It shares no type with
+// the reader that it tests.
+
+import json { Json }
+import ./meet { Meet }
+
+pub data MeetDraft {
+  our_team: Text = "North",
+  course: CourseDraft,
+  wind: WindDraft? = none,
+  scoring: ScoringDraft,
+  variation: VariationDraft? = none,
+  teams: List<TeamDraft>,
+  plans: List<PlanDraft> = [own_pace],
+  unit: Text? = none,
+  splits: List<Text>? = none,
+}
+
+pub MeetDraft is Json
+
+pub data CourseDraft { profile: List<PointDraft>, narrows: List<NarrowDraft>? = none }
+pub data PointDraft { at: Text, elevation: Text = "0 m", heading: Text? = none }
+pub data NarrowDraft { from: Text, to: Text, abreast: Int }
+pub data WindDraft { speed: Text, from: Text }
+pub data ScoringDraft { scorers: Int, displacers: Int, tiebreaks: List<Text>, places: Text? }
+pub type Percent = Decimal(2)
+pub data VariationDraft { speed_percent: Percent? = none, reserve_percent: Percent? = none }
+pub data TeamDraft { name: Text, runners: List<RunnerDraft> }
+pub data RunnerDraft { name: Text? = none, trials: List<Text> }
+pub data PlanDraft { name: Text, rests: List<Text>?, packs: List<PackDraft>? }
+pub data PackDraft { runners: List<Text>?, pacer: Text?, until: Text }
+
+pub fn MeetDraft.written(self) -> Text { json.encode(self) }
+
+pub fn MeetDraft.read(self) -> Meet { meet.read(@written()) }
+
+// What the coach is told about this file, or "accepted".
+pub fn MeetDraft.complaint(self) -> Text {
+  _ = @read() catch mistake { return mistake.message }
+  "accepted"
+}
+
+pub fn north_wind(speed: Str) -> WindDraft { WindDraft { speed, from: "N" } }
+
+pub fn scored_by(
+  scorers: Int,
+  displacers: Int = 0,
+  take tiebreaks: List<Text> = [],
+  take places: Text? = none,
+) -> ScoringDraft {
+  ScoringDraft { scorers, displacers, tiebreaks, places }
+}
+
+pub fn team(name: Str, take runners: List<RunnerDraft>) -> TeamDraft { TeamDraft { name, runners } }
+
+pub fn runner(name: Str, take trials: List<Text>) -> RunnerDraft { RunnerDraft { name, trials } }
+
+// Runners with no names, and one trial each of this length.
+pub fn anonymous(times: [Str], length: Str = "5 km") -> List<RunnerDraft> {
+  times.map(time => RunnerDraft { trials: ["{length} in {time}"] })
+}
+
+pub fn plan(
+  name: Str,
+  take packs: List<PackDraft>? = none,
+  take rests: List<Text>? = none,
+) -> PlanDraft {
+  PlanDraft { name, rests, packs }
+}
+
+pub fn pack(until: Str, take runners: List<Text>? = none, take pacer: Text? = none) -> PackDraft {
+  PackDraft { runners, pacer, until }
+}
+
+pub const own_pace = plan("Own pace")
+
+// Two teams of three, and a lone runner who can't score. Ours are numbered 3, 4 and 5.
+pub const small_meet = MeetDraft {
+  our_team: "Reds",
+  course: CourseDraft {
+    profile: [
+      PointDraft { at: "0 m", heading: "N" },
+      PointDraft { at: "1 km", elevation: "20 m", heading: "S" },
+      PointDraft { at: "2 km" },
+    ],
+    narrows: [NarrowDraft { from: "300 m", to: "400 m", abreast: 1 }],
+  },
+  wind: north_wind("8 mph"),
+  scoring: scored_by(2, displacers: 1, tiebreaks: ["next_runner"]),
+  teams: [
+    team("Blues", anonymous(["19:50", "20:20", "21:00"])),
+    team("Reds", [
+      runner("Ada", ["1600 m in 5:40", "5 km in 19:30"]),
+      runner("Bea", ["5 km in 20:30"]),
+      runner("Cleo", ["5 km in 22:00"]),
+    ]),
+    team("Greens", anonymous(["17:30"])),
+  ],
+  plans: [own_pace, plan("Pack", [pack("1 km")])],
+}
