@@ -2,21 +2,17 @@
 
 import json { Json }
 import scan
-import unicode
 import ./body { Fitness }
 import ./course { Course, Point, Wind }
 import ./days { Variation }
 import ./mistake { Mistake }
+import ./names { Name, check_distinct }
 import ./packs { Pack, Plan }
 import ./race { Setup }
 import ./scoring { Rules }
 import ./traffic { Narrow }
 import ./trials { Trial }
 import ./units { Length, Unit, meter }
-
-type Name = Text
-  where not it.is_blank() and not it.char_list().any(c => c.is_unsafe_to_print()),
-    "must be a name on one line"
 
 data MeetFile {
   our_team: Name,
@@ -88,15 +84,6 @@ pub fn Meet.reading_at(self, position: Int) -> Int {
 pub fn chart_marks(course: Course) -> List<Int> {
   columns = 50
   List.filled_by(columns, column => ((column + 1) * course.length).ceil_div(columns))
-}
-
-fn check_distinct(names: [Text], place: Str) {
-  var seen = Set<Text>()
-  for name in names {
-    if not seen.add(unicode.name_key(name)) {
-      fail Mistake { message: "{name} appears twice in {place}" }
-    }
-  }
 }
 
 fn check_on_course(what: Str, point: Length, course: Course) {
@@ -175,9 +162,8 @@ fn read_runners(teams: [TeamEntry]) -> (List<Runner>, List<Fitness>) {
 }
 
 fn Meet.find_ours(self, name: Str, plan: Str) -> Int {
-  @runners.find_where(
-    runner => runner.team == @our_team and unicode.name_key(runner.name) == unicode.name_key(name)
-  ) else fail Mistake { message: "plan \"{plan}\" names {name}, who isn't in {@teams[@our_team]}" }
+  @runners.find_where(runner => runner.team == @our_team and names.are_same(runner.name, name))
+    else fail Mistake { message: "plan \"{plan}\" names {name}, who isn't in {@teams[@our_team]}" }
 }
 
 fn Meet.find_starter(self, name: Str, plan: Str, rests: [Int]) -> Int {
@@ -205,8 +191,8 @@ fn Meet.read_pack(self, entry: PackEntry, plan: Str, rests: [Int]) -> Pack {
   }
 
   @check_pack_end(entry.until, plan)
-  members = if entry.runners is some(names) {
-    names.map(name => @find_starter(name, plan, rests))
+  members = if entry.runners is some(listed) {
+    listed.map(name => @find_starter(name, plan, rests))
   } else {
     @our_starters(rests)
   }
@@ -326,7 +312,7 @@ pub fn read(text: Str) -> Meet {
 
   teams: List<Text> = file.teams.map(team => team.name)
   check_distinct(teams, "the teams")
-  our_team = teams.find_where(name => unicode.name_key(name) == unicode.name_key(file.our_team))
+  our_team = teams.find_where(name => names.are_same(name, file.our_team))
     else fail Mistake { message: "our_team is {file.our_team}, which isn't one of the teams" }
   if file.teams[our_team].runners.is_empty() {
     fail Mistake { message: "{file.our_team} has no runners to plan for" }

@@ -1,15 +1,15 @@
 // The plan that the search chose, ready to paste, and the report that compares it with the others.
 
 import json
-import unicode
 import ./candidates { Candidate }
 import ./meet { Meet }
+import ./names
 import ./report
 import ./search { Risk }
 
 fn free_name(meet: Meet) -> Text {
   var name = "Suggested", number = 1
-  while meet.plans.any(plan => unicode.name_key(plan.name) == unicode.name_key(name)) {
+  while meet.plans.any(plan => names.are_same(plan.name, name)) {
     number += 1
     name = "Suggested {number}"
   }
