@@ -4,10 +4,17 @@ import unicode
 import ./body { low_percent }
 import ./comparison { PlanTotals, RunnerTotals }
 import ./course { Course }
-import ./meet { Meet, chart_marks }
+import ./meet { Meet }
 import ./traffic { Narrow }
 
 const bars: List<Text> = ["▁", "▂", "▃", "▄", "▅", "▆", "▇", "█"]
+
+const columns = 50
+
+// Where on the course each column ends. The last is at the finish.
+pub fn column_ends(course: Course) -> List<Int> {
+  List.filled_by(columns, column => ((column + 1) * course.length).ceil_div(columns))
+}
 
 fn bar(height: Int, full: Int) -> Text {
   require 0 <= height <= full
@@ -16,7 +23,7 @@ fn bar(height: Int, full: Int) -> Text {
 }
 
 fn hills(course: Course) -> Text {
-  heights = chart_marks(course).map(mark => course.elevation_at(mark))
+  heights = column_ends(course).map(end => course.elevation_at(end))
   sorted = heights.sorted()
   (bottom, top) = (sorted[0], sorted[sorted.size - 1])
   heights.map(height => bar(height - bottom, top - bottom)).join("")
@@ -25,7 +32,7 @@ fn hills(course: Course) -> Text {
 // Each column has the fewest that can run abreast anywhere in it.
 fn widths(course: Course, narrows: [Narrow]) -> Text {
   var row = "", start = 0
-  for end in chart_marks(course) {
+  for end in column_ends(course) {
     here = narrows.filter(narrow => narrow.from.millimeters < end and narrow.to.millimeters > start)
     row.add(match here.map(narrow => narrow.abreast).min() {
       none => " "
@@ -41,10 +48,10 @@ fn widths(course: Course, narrows: [Narrow]) -> Text {
 
 // Marks the splits. One that would run into the label before it is left out.
 fn axis(meet: Meet) -> Text {
-  marks = chart_marks(meet.setup.course)
+  ends = column_ends(meet.setup.course)
   var row = ""
   for split in meet.splits {
-    column = marks.partition_point(mark => mark < split.millimeters)
+    column = ends.partition_point(end => end < split.millimeters)
     if row.is_empty() or column > row.size { row = "{row.pad_end(column)}|{split.written}" }
   }
 
@@ -53,8 +60,8 @@ fn axis(meet: Meet) -> Text {
 
 fn reserves(meet: Meet, runner: RunnerTotals, races: Int) -> Text {
   full = 1000 * races
-  chart_marks(meet.setup.course)
-    .map(mark => runner.reserves[meet.reading_at(mark)])
+  column_ends(meet.setup.course)
+    .map(end => runner.reserves[meet.reading_at(end)])
     .map(reserve => if reserve * 100 <= full * low_percent { "·" } else { bar(reserve, full) })
     .join("")
 }

@@ -1,8 +1,9 @@
 import random
 import ./helpers { small_meet, small_meet_with }
+import ./meet_file
 
 test "the totals are those of the races that the race command shows, across batches" {
-  entered = meet.read(small_meet)
+  entered = meet_file.read(small_meet)
   races = batch_size + 2
   singly = List.filled_by(races, at => results.run_plans(entered, 7, at + 1)[1])
   totals = run(entered, 7, races)[1]
@@ -15,7 +16,7 @@ test "the totals are those of the races that the race command shows, across batc
 }
 
 test "the totals say how often a runner ran out, and where" {
-  entered = meet.read(small_meet_with(`"until": "1 km"`, `"until": "2 km", "pacer": "Ada"`))
+  entered = meet_file.read(small_meet_with(`"until": "1 km"`, `"until": "2 km", "pacer": "Ada"`))
   empties = List
     .filled_by(5, at => results.run_plans(entered, 7, at + 1)[1])
     .filter_map(race => race.outcome.traces[5].empty_at)
@@ -26,14 +27,14 @@ test "the totals say how often a runner ran out, and where" {
 const invitational: Str = embed "../examples/invitational.json"
 
 test "a plan's totals in the example don't depend on which plans come before it" {
-  entered = meet.read(invitational)
+  entered = meet_file.read(invitational)
   alone = entered.plans.map(plan => run(Meet { ..entered, plans: [plan] }, 5, 2)[0])
   expect run(entered, 5, 2) == alone
   expect run(Meet { ..entered, plans: entered.plans.reversed() }, 5, 2) == alone.reversed()
 }
 
 test "an incomplete team has no standings, but its runners have times" {
-  totals = run(meet.read(small_meet_with(`"scorers": 2`, `"scorers": 4`)), 1, 3)[0]
+  totals = run(meet_file.read(small_meet_with(`"scorers": 2`, `"scorers": 4`)), 1, 3)[0]
   expect totals.standings.is_empty() and totals.runners.all(runner => runner.times[0] > 0)
 }
 

@@ -4,6 +4,7 @@
 
 import json { Json }
 import ./meet { Meet }
+import ./meet_file
 
 pub data MeetDraft {
   our_team: Text = "North",
@@ -33,7 +34,7 @@ pub data PackDraft { runners: List<Text>?, pacer: Text?, until: Text }
 
 pub fn MeetDraft.written(self) -> Text { json.encode(self) }
 
-pub fn MeetDraft.read(self) -> Meet { meet.read(@written()) }
+pub fn MeetDraft.read(self) -> Meet { meet_file.read(@written()) }
 
 // What the coach is told about this file, or "accepted".
 pub fn MeetDraft.complaint(self) -> Text {

@@ -1,7 +1,8 @@
 import cli
 import io
 import system
-import ./meet
+import ./meet { Meet }
+import ./meet_file
 import ./report
 import ./results
 import ./search
@@ -39,9 +40,9 @@ RaceOptions is cli.Cli
 SuggestOptions is cli.Cli { risk as "--risk P" }
 
 // Reads the meet, and prints what `describe` makes of it.
-fn print_report(file: cli.File, describe: fn(meet.Meet) -> Text) -> u8 {
+fn print_report(file: cli.File, describe: fn(Meet) -> Text) -> u8 {
   text = io.read_text(file.path()) catch e { return io.report(2, "xcplan: {e}") }
-  entered = meet.read(text) catch mistake {
+  entered = meet_file.read(text) catch mistake {
     return io.report(1, "xcplan: {file}: {system.unquoted_line(mistake.message)}")
   }
 

@@ -1,4 +1,5 @@
 import ./helpers { small_meet, small_meet_with }
+import ./meet_file
 import ./standings { Standing }
 
 fn scoring(scores: [Int]) -> PlanTotals {
@@ -16,7 +17,7 @@ test "the usual range leaves out the best and worst tenth" {
 }
 
 test "the verdict names the lower score, unless chance could explain it" {
-  entered = meet.read(small_meet)
+  entered = meet_file.read(small_meet)
   expect verdict(entered, [thirty(30, 60), thirty(28, 58)], 30)
     == "Pack scores best, 2.00 points lower than Own pace on average.\n"
   expect verdict(entered, [thirty(30, 60), thirty(25, 64)], 30).contains("too close to call")
@@ -25,8 +26,9 @@ test "the verdict names the lower score, unless chance could explain it" {
 }
 
 test "of three plans, each is set against the first, and the lead is over the runner-up" {
-  entered =
-    meet.read(small_meet_with(`{"name": "Own pace"}`, `{"name": "Own pace"}, {"name": "Other"}`))
+  entered = meet_file.read(
+    small_meet_with(`{"name": "Own pace"}`, `{"name": "Own pace"}, {"name": "Other"}`)
+  )
   totals = [thirty(30, 60), thirty(20, 50), thirty(23, 53)]
   expect score_table(entered, totals, 30).count("better in 100%, worse in 0%") == 2
   expect verdict(entered, totals, 30)
@@ -49,13 +51,13 @@ test "no report of a handful of races ranks the plans, however far apart they ar
   is_reckless: Bool,
 ) {
   pack = if is_reckless { `"until": "2 km", "pacer": "Ada"` } else { `"until": "1 km"` }
-  text = compare(meet.read(small_meet_with(`"until": "1 km"`, pack)), seed, races)
+  text = compare(meet_file.read(small_meet_with(`"until": "1 km"`, pack)), seed, races)
   expect text.lines().filter(line => line.contains("best"))
     == ["Too few races to name a best plan: run at least 30."]
 }
 
 test "an incomplete team is told why it has no score" {
-  text = compare(meet.read(small_meet_with(`"scorers": 2`, `"scorers": 4`)), 1, 3)
+  text = compare(meet_file.read(small_meet_with(`"scorers": 2`, `"scorers": 4`)), 1, 3)
   expect text.contains("Reds has 3 runners and needs 4 to score") and not text.contains("Wins")
   expect not text.contains("Too few races")
 }
@@ -79,12 +81,13 @@ table Edge           | piece: Str                       | replacement: Str {
 test "any mix of extreme settings gives a report" (edges: List<Edge>, seed: Int) {
   var text: Text = small_meet
   for edge in Set.of(edges) { text = text.replace(edge.piece, edge.replacement) }
-  expect compare(meet.read(text), seed, 2).contains("Target splits: Pack")
+  expect compare(meet_file.read(text), seed, 2).contains("Target splits: Pack")
 }
 
 test "each extreme setting applies to the meet" {
   edge = each(Edge.all)
-  expect compare(meet.read(small_meet_with(edge.piece, edge.replacement)), 1, 2).contains("Wins")
+  expect compare(meet_file.read(small_meet_with(edge.piece, edge.replacement)), 1, 2)
+    .contains("Wins")
 }
 
 test "a course that's shorter than one step gives a report" {
@@ -93,13 +96,13 @@ test "a course that's shorter than one step gives a report" {
     "course": \{"profile": [\{"at": "0 m", "elevation": "0 m"}, \{"at": "0.01 m", "elevation": "0 m"}]},
     "teams": [\{"name": "A", "runners": [\{"trials": ["5 km in 20:00"]}]}], "plans": [\{"name": "P"}]}
     """
-  expect compare(meet.read(text), 1, 1).contains("Add a second plan")
+  expect compare(meet_file.read(text), 1, 1).contains("Add a second plan")
 }
 
 // The small meet, with plans called A, B and so on that rest these runners. Ours are 3, 4 and 5.
 fn resting(plans: [[Int]]) -> Meet {
   Meet {
-    ..meet.read(small_meet),
+    ..meet_file.read(small_meet),
     plans: List.filled_by(plans.size, at => Plan { name: "ABCD"[at..at + 1], rests: plans[at] }),
   }
 }

@@ -1,13 +1,14 @@
 import random
 import ./days
 import ./helpers { short_meet, small_meet }
+import ./meet_file
 import ./results
 
 expect next_seed(1) == 2 and next_seed(-1) == 0 and next_seed(Int.max_value()) == 0
 
 test "no day of the search is among the first 2,000 of the report" {
   seed = each(Int.min_value(), -1, 0, 1, Int.max_value())
-  entered = meet.read(small_meet)
+  entered = meet_file.read(small_meet)
   searched = List.filled_by(final_races, at => {
     days.draw(entered.setup.usual, entered.variation, next_seed(seed), at + 1)
   })
@@ -42,16 +43,16 @@ test "a pack has to be better, and by more than chance" {
 }
 
 test "a team with one counting runner gets no packs" {
-  expect choose_packs(meet.read(short_meet([228, 232], scorers: 1)), 1, 100).is_empty()
+  expect choose_packs(meet_file.read(short_meet([228, 232], scorers: 1)), 1, 100).is_empty()
 }
 
 test "a team that always wins gets no packs" {
-  expect choose_packs(meet.read(short_meet([180, 182, 184], scorers: 3)), 1, 100).is_empty()
+  expect choose_packs(meet_file.read(short_meet([180, 182, 184], scorers: 3)), 1, 100).is_empty()
 }
 
 test "the slowest runner only chases the fastest if the coach accepts the risk" {
   (risk, runners) = each((10, [4, 5, 6][..]), (100, [4, 5, 6, 7][..]))
-  entered = meet.read(short_meet([228, 238, 246, 276], scorers: 4))
+  entered = meet_file.read(short_meet([228, 238, 246, 276], scorers: 4))
   expect choose_packs(entered, 2, risk)
     == [Candidate { runners, pacer: 4, until: entered.splits[0] }]
 }
@@ -67,13 +68,14 @@ fn ModelSearch.runners(self, pack: ModelPack) -> [Int] {
 }
 
 fn ModelSearch.race(self, packs: [ModelPack], races: Int) -> ModelRaces {
-  names = meet.read(@text).runners.map(runner => "\"{runner.name}\"")
+  names = meet_file.read(@text).runners.map(runner => "\"{runner.name}\"")
   written = packs.map(pack => {
     (runners, pacer) = (@runners(pack).map(id => names[id]).join(","), names[@ranked[pack.pacer]])
     "\{\"runners\": [{runners}], \"pacer\": {pacer}, \"until\": \"{pack.until} m\"}"
   })
 
-  entered = meet.read(@text.replace(`"Own pace"`, "\"Model\", \"packs\": [{written.join(",")}]"))
+  entered =
+    meet_file.read(@text.replace(`"Own pace"`, "\"Model\", \"packs\": [{written.join(",")}]"))
   var tally = ModelRaces { standings: [], days_empty: Map() }
   for number in 1..=races {
     race = results.run_plans(entered, @seed, number)[0]
@@ -132,7 +134,7 @@ fn ModelSearch.choose(self) -> List<ModelPack> {
 // Our runners have the same reserve, so pace ranks them.
 fn expect_model_agrees(paces: [Int], scorers: Int, displacers: Int, seed: Int, risk: Risk) {
   text = short_meet(paces, scorers, displacers)
-  entered = meet.read(text)
+  entered = meet_file.read(text)
   ours = entered.our_runners()
   ranked = ours.sorted_by(id => (paces[id - ours[0]], id)).first_items(scorers + displacers)
   model = ModelSearch { text, ranked, seed: seed + 1, risk }

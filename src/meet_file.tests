@@ -1,6 +1,9 @@
+import ./days { Variation }
 import ./drafts { MeetDraft, NarrowDraft, own_pace, pack, plan }
 import ./helpers { small_meet, small_meet_with }
-import ./scoring { Numbering, Tiebreak }
+import ./mistake { Mistake }
+import ./packs { Pack }
+import ./scoring { Numbering, Rules, Tiebreak }
 
 const whole_team_pack = `{"until": "1 km"}`
 
