@@ -9,7 +9,6 @@ import ./meet_file/format { MeetFile }
 import ./meet_file/plans
 import ./meet_file/teams
 import ./race { Setup }
-import ./trials
 import ./units { Length, meter }
 
 // The report needs a reading at each split, and at the end of each column of its chart.
@@ -31,23 +30,27 @@ pub fn read(text: Str) -> Meet {
       and result.setup.course == ground
   }
 
-  // A runner's usual day comes from the teams alone, so no plan can change it.
+  // A runner's usual day comes from her trials alone, so no plan can change it.
   claim if succeeds {
     json.decode_strict<MeetFile>(text) returns entered
-      and teams.read_runners(entered.teams) returns field
+      and teams.read_runners(entered.teams, result.setup.course.finish()) returns field
       and (result.runners, result.setup.usual) == field
+      and teams.are_fitted(entered.teams.flat_map(team => team.runners), result.setup.usual)
   }
 
   // Nobody on any team is raced on trials that contradict each other.
   claim if succeeds {
-    json.decode_strict<MeetFile>(text) returns entered
-      and every team in entered.teams { teams.all_have_consistent_trials(team) }
+    json.decode_strict<MeetFile>(text) returns entered and every team in entered.teams {
+      every runner in team.runners { teams.has_consistent_trials(runner) }
+    }
   }
 
   // Everyone has run 1500 m, or else the length of the course that she's raced on.
   claim if succeeds {
     json.decode_strict<MeetFile>(text) returns entered and every team in entered.teams {
-      teams.all_have_covered(team, min(1500 * meter, result.setup.course.length))
+      every runner in team.runners {
+        teams.has_covered(runner, min(1500 * meter, result.setup.course.length))
+      }
     }
   }
 
@@ -68,9 +71,7 @@ pub fn read(text: Str) -> Meet {
   for narrow in file.course.narrows { distances.check_narrow(narrow, course) }
   team_names = teams.read_names(file.teams)
   our_team = teams.find_ours(file.teams, file.our_team)
-  needed = trials.length_needed(course.finish())
-  for team in file.teams { teams.check_trial_lengths(team, needed) }
-  (runners, usual) = teams.read_runners(file.teams)
+  (runners, usual) = teams.read_runners(file.teams, course.finish())
   plans.check_names(file.plans)
   splits = distances.read_splits(file.splits, file.unit, course)
 

@@ -32,16 +32,23 @@ const record_reserve = 250 * meter
 const fastest_sprint = 12 * meter
 
 // Sprints alone can't predict a long race, so a runner needs one trial that's at least this long.
-pub fn length_needed(race: Length) -> Length {
+fn length_needed(race: Length) -> Length {
   enough = Length { millimeters: 1500 * meter, written: "1500 m" }
   if race.millimeters < enough.millimeters { race } else { enough }
 }
 
-pub table Problem | message: Str {
-  no_trials       | "needs at least one time trial"
-  too_fast        | "has a trial that's faster than the world record, so check its distance and time"
-  no_reserve      | "has a longer trial at a pace as fast as a shorter one, which leaves no reserve"
-  unlikely_speed  | "has trials that give no believable speed, so check their distances and times"
+pub type Problem = no_trials | too_short(needed: Length) | too_fast | no_reserve | unlikely_speed
+
+// The rest of a sentence that begins with the runner's name.
+pub fn Problem.message(self) -> Text {
+  match self {
+    :no_trials => "needs at least one time trial"
+    :too_short(needed) => "needs a trial of at least {needed}"
+    :too_fast => "has a trial that's faster than the world record, so check its distance and time"
+    :no_reserve => "has a longer trial at a pace as fast as a shorter one, which leaves no reserve"
+    :unlikely_speed =>
+      "has trials that give no believable speed, so check their distances and times"
+  }
 }
 
 fn Trial.is_much_longer_than(self, other: Trial) -> Bool {
@@ -128,4 +135,18 @@ pub fn fit(trials: [Trial]) -> Fitness {
   if trials.any(trial => trial.is_too_fast()) { fail Problem.too_fast }
 
   Fitness { sustainable, capacity: reserve }
+}
+
+// Applies every rule for one runner's trials, for a race of this length.
+pub fn fit_for(trials: [Trial], race: Length) -> Fitness {
+  claim if succeeds {
+    any trial in trials {
+      trial.distance.millimeters >= min(1500 * meter, race.millimeters)
+    }
+  }
+
+  longest = trials.map(trial => trial.distance.millimeters).max()
+  needed = length_needed(race)
+  if longest is some(distance) and distance < needed.millimeters { fail Problem.too_short(needed) }
+  fit(trials)
 }
