@@ -42,6 +42,59 @@ pub fn MeetDraft.complaint(self) -> Text {
   "accepted"
 }
 
+pub fn MeetDraft.with_plans(self, take plans: List<PlanDraft>) -> MeetDraft {
+  MeetDraft { ..self, plans }
+}
+
+pub fn MeetDraft.with_splits(self, take splits: List<Text>) -> MeetDraft {
+  MeetDraft { ..self, splits }
+}
+
+// This becomes the course's only narrow stretch.
+pub fn MeetDraft.with_narrow(self, from: Str, to: Str, abreast: Int) -> MeetDraft {
+  var draft = self
+  draft.course.narrows = [NarrowDraft { from, to, abreast }]
+  draft
+}
+
+// Moves the points of the profile to these distances.
+pub fn MeetDraft.with_points_at(self, distances: [Str]) -> MeetDraft {
+  require distances.size == @course.profile.size
+
+  var draft = self
+  for at, distance in distances { draft.course.profile[at].at = distance }
+  draft
+}
+
+// `called` is as in a message, such as "Bea of Reds" or "#2 of Blues".
+fn MeetDraft.runner_called(self, called: Str) -> edit RunnerDraft {
+  for team_at, entered in @teams {
+    for at, entrant in entered.runners {
+      if "{entrant.name else "#{at + 1}"} of {entered.name}" == called {
+        return @teams[team_at].runners[at]
+      }
+    }
+  }
+
+  panic("nobody is called that")
+}
+
+pub fn MeetDraft.with_trials(self, called: Str, take trials: List<Text>) -> MeetDraft {
+  var draft = self
+  draft.runner_called(called).trials = trials
+  draft
+}
+
+pub fn MeetDraft.with_name(self, called: Str, take name: Text?) -> MeetDraft {
+  var draft = self
+  draft.runner_called(called).name = name
+  draft
+}
+
+pub fn flat_course(length: Str) -> CourseDraft {
+  CourseDraft { profile: [PointDraft { at: "0 m" }, PointDraft { at: length }] }
+}
+
 pub fn north_wind(speed: Str) -> WindDraft { WindDraft { speed, from: "N" } }
 
 pub fn scored_by(
@@ -99,4 +152,12 @@ pub const small_meet = MeetDraft {
     team("Greens", anonymous(["17:30"])),
   ],
   plans: [own_pace, plan("Pack", [pack("1 km")])],
+}
+
+// The small meet, with these packs and rests in its second plan, which is called Pack.
+pub fn small_meet_packing(
+  take packs: List<PackDraft>,
+  take rests: List<Text>? = none,
+) -> MeetDraft {
+  small_meet.with_plans([own_pace, plan("Pack", packs, rests)])
 }
