@@ -91,6 +91,19 @@ pub fn MeetDraft.with_name(self, called: Str, take name: Text?) -> MeetDraft {
   draft
 }
 
+pub const no_variation = VariationDraft { speed_percent: 0, reserve_percent: 0 }
+
+// It's flat, and runs north to the turn and then south.
+pub fn out_and_back(turn: Str, finish: Str) -> CourseDraft {
+  CourseDraft {
+    profile: [
+      PointDraft { at: "0 m", heading: "N" },
+      PointDraft { at: turn, heading: "S" },
+      PointDraft { at: finish },
+    ],
+  }
+}
+
 pub fn flat_course(length: Str) -> CourseDraft {
   CourseDraft { profile: [PointDraft { at: "0 m" }, PointDraft { at: length }] }
 }
@@ -109,6 +122,11 @@ pub fn scored_by(
 pub fn team(name: Str, take runners: List<RunnerDraft>) -> TeamDraft { TeamDraft { name, runners } }
 
 pub fn runner(name: Str, take trials: List<Text>) -> RunnerDraft { RunnerDraft { name, trials } }
+
+// Runners with these names, and these times for 5 km.
+pub fn named(entrants: [(Str, Str)]) -> List<RunnerDraft> {
+  entrants.map(((name, time)) => runner(name, ["5 km in {time}"]))
+}
 
 // Runners with no names, and one trial each of this length.
 pub fn anonymous(times: [Str], length: Str = "5 km") -> List<RunnerDraft> {

@@ -1,13 +1,24 @@
 // These tests run the real main on a simulated machine.
 import server/scenarios { CommandResult, run_command }
+import ./drafts { MeetDraft }
 import ./helpers { small_meet, small_meet_with }
 
-fn with_meet(text: Str, scene: fn()) {
+pub fn with_meet(text: Str, scene: fn()) {
   files: [(Str, [u8])] = [("meet.json", text)]
   scenarios.run(main, autostart: false, files: files, scene)
 }
 
-const results_sheet: Str = embed "../test/small_meet_race.txt"
+// Runs one command, with this draft as meet.json. No command may change that file.
+pub fn xcplan(arguments: Str, draft: MeetDraft) -> CommandResult {
+  var answer = CommandResult {}
+  with_meet(draft.written(), () => {
+    answer = run_command(arguments)
+    expect scenarios.read_file("meet.json") == draft.written()
+  })
+
+  answer
+}
+
 const comparison_report: Str = embed "../test/small_meet_compare.txt"
 
 test "compare prints the same report for the same seed, and another for another" with scenarios {
@@ -16,13 +27,6 @@ test "compare prints the same report for the same seed, and another for another"
       == CommandResult { stdout: comparison_report }
     other = run_command("compare meet.json --races 20 --seed 2").stdout
     expect other.contains("from seed 2") and other.replace("seed 2", "seed 1") != comparison_report
-  })
-}
-
-test "race prints the results under each plan" with scenarios {
-  with_meet(small_meet, () => {
-    expect run_command("race meet.json") == CommandResult { stdout: results_sheet }
-    expect run_command("race meet.json --number 2").stdout.starts_with("Race 2 of seed 1")
   })
 }
 
@@ -45,7 +49,9 @@ fn level_meet(scoring: Str) -> Text {
 }
 
 // The lines of a report, with single spaces between their columns.
-fn rows_of(report: Str) -> List<Text> { report.lines().map(line => line.words().list().join(" ")) }
+pub fn rows_of(answer: CommandResult) -> List<Text> {
+  answer.stdout.lines().map(line => line.words().list().join(" "))
+}
 
 // `sheet` is the rows of the two complete teams in one race, and `averages` is our row over many.
 data Ruling { scoring: Text, sheet: List<Text>, averages: Text }
@@ -75,9 +81,8 @@ test "both commands score by the file's rules" with scenarios {
   )
 
   with_meet(level_meet(ruling.scoring), () => {
-    expect rows_of(run_command("race meet.json").stdout)[3..6]
-      == ruling.sheet + ["- Greens - incomplete"]
-    expect rows_of(run_command("compare meet.json --races 3").stdout).has(ruling.averages)
+    expect rows_of(run_command("race meet.json"))[3..6] == ruling.sheet + ["- Greens - incomplete"]
+    expect rows_of(run_command("compare meet.json --races 3")).has(ruling.averages)
   })
 }
 
@@ -85,8 +90,8 @@ test "the seed changes the times only as far as the file's variation allows" wit
   steady = level_meet(`"displacers": 1, "tiebreaks": []`)
   text = each(steady, steady.replace(`"speed_percent": 0`, `"speed_percent": 1`))
   with_meet(text, () => {
-    first = rows_of(run_command("race meet.json --seed 1").stdout)
-    second = rows_of(run_command("race meet.json --seed 2").stdout)
+    first = rows_of(run_command("race meet.json --seed 1"))
+    second = rows_of(run_command("race meet.json --seed 2"))
     expect (first[1..] == second[1..]) == (text == steady)
   })
 }
@@ -128,33 +133,12 @@ fn refusal(message: Str) -> CommandResult {
   CommandResult { exit_code: 1, stderr: "xcplan: meet.json: {message}\n" }
 }
 
-fn ada_alone_in(time: Str) -> CommandResult {
-  CommandResult {
-    stdout: """
-      Race 1 of seed 1: Own pace
-
-      Place  Team   Score  Places
-          1  North      1  1
-
-      Finish  Points  Runner  Team   {"Time".pad_start(time.size)}
-           1       1  Ada     North  {time}
-
-      """,
-  }
-}
-
 test "a slip in one of a rival's three trials is refused" with scenarios {
   command = each("compare", "race")
   with_meet(against_south(`"1600 m in 5:52", "3200 m in 10:25", "5 km in 19:50"`), () => {
     expect run_command("{command} meet.json") == refusal(
       "#1 of South has a longer trial at a pace as fast as a shorter one, which leaves no reserve"
     )
-  })
-}
-
-test "trials that are close in length may be at any pace" with scenarios {
-  with_meet(flat_meet("5 km", `"1500 m in 5:30", "1600 m in 5:45", "5 km in 19:50"`), () => {
-    expect run_command("race meet.json") == ada_alone_in("19:49.8")
   })
 }
 
@@ -168,18 +152,6 @@ test "sprints alone are refused for a long race, on any team" with scenarios {
   with_meet(text, () => {
     expect run_command("{command} meet.json")
       == refusal("{runner} needs a trial of at least 1500 m")
-  })
-}
-
-test "a sprint is fitted beside a trial that's long enough" with scenarios {
-  with_meet(flat_meet("5 km", `"400 m in 1:10", "1500 m in 5:25"`), () => {
-    expect run_command("race meet.json") == ada_alone_in("18:56.3")
-  })
-}
-
-test "a trial as long as a short course is enough" with scenarios {
-  with_meet(flat_meet("1 km", `"1000 m in 3:20"`), () => {
-    expect run_command("race meet.json") == ada_alone_in("3:20.0")
   })
 }
 
@@ -370,32 +342,11 @@ fn steady_dual(north: Str, plans: Str) -> Text {
     """)
 }
 
-const twins_sheet: Str = embed "../test/twins_race.txt"
-
-test "a pack with twins in it races the same when it's listed backward" with scenarios {
-  plans = """
-    \{"name": "Listed", "packs": [\{"runners": ["Ada", "Bea", "Cleo"], "until": "1 mi"}]},
-    \{"name": "Backward", "packs": [\{"runners": ["Cleo", "Bea", "Ada"], "until": "1 mi"}]}
-    """
-  north = named([("Ada", "20:10"), ("Bea", "20:10"), ("Cleo", "20:45")])
-  with_meet(steady_dual(north, plans), () => {
-    expect run_command("race meet.json") == CommandResult { stdout: twins_sheet }
-  })
-}
-
 const four_named = named([("Ada", "19:40"), ("Bea", "20:20"), ("Cleo", "20:45"), ("Dara", "21:30")])
 
-const rests_sheet: Str = embed "../test/rests_race.txt"
 const rests_report: Str = embed "../test/rests_compare.txt"
 const anonymous_rests_report: Str = embed "../test/rests_anonymous.txt"
 const suggested_beside_rests: Str = embed "../test/rests_suggest.txt"
-
-test "race leaves a rested runner off that plan's sheet" with scenarios {
-  plans = `{"name": "Everyone", "rests": []}, {"name": "Rest Ada", "rests": ["ada"]}`
-  with_meet(steady_dual(four_named, plans), () => {
-    expect run_command("race meet.json") == CommandResult { stdout: rests_sheet }
-  })
-}
 
 test "compare shows what resting a runner costs, with or without a pack" with scenarios {
   plans = """
@@ -450,7 +401,7 @@ test "a plan may rest the only runner in the meet" with scenarios {
   text =
     flat_meet("1 km", `"1000 m in 3:20"`).replace(`"Own pace"`, `"Stay home", "rests": ["Ada"]`)
   with_meet(text, () => {
-    expect rows_of(run_command("race meet.json").stdout)[3..]
+    expect rows_of(run_command("race meet.json"))[3..]
       == ["- North - incomplete", "", "Finish Points Runner Team Time"]
     expect run_command("compare meet.json").stdout.contains("Runs out at\nResting: Ada\n")
     expect run_command("suggest meet.json --races 2").stdout
@@ -461,12 +412,6 @@ test "a plan may rest the only runner in the meet" with scenarios {
 // 5 km that rises 125 m to halfway, and comes back down.
 fn over_long_climb(text: Str) -> Text {
   text.replace(`{"at": "5 km"`, `{"at": "2500 m", "elevation": "125 m"}, {"at": "5 km"`)
-}
-
-test "a runner at her own pace lasts a long climb" with scenarios {
-  with_meet(over_long_climb(flat_meet("5 km", `"1600 m in 5:41", "5 km in 20:05"`)), () => {
-    expect run_command("race meet.json") == ada_alone_in("21:02.4")
-  })
 }
 
 const long_climb_dual = over_long_climb("""
@@ -520,13 +465,6 @@ test "a pack of one meter is a mistake" with scenarios {
   })
 }
 
-test "a pack of 100 m is raced" with scenarios {
-  with_meet(together_until("100 m"), () => {
-    expect rows_of(run_command("race meet.json").stdout)[6..]
-      == ["1 1 Ada North 7:22.5", "2 - Bea North 7:37.0"]
-  })
-}
-
 const suggested_past_short_split: Str = embed "../test/suggest_no_short_pack.txt"
 
 test "suggest doesn't end a pack at a split that's short of 100 m" with scenarios {
@@ -538,16 +476,5 @@ test "suggest doesn't end a pack at a split that's short of 100 m" with scenario
   with_meet(steady_pair(("20:05", "20:09"), fields, south), () => {
     expect run_command("suggest meet.json --races 30")
       == CommandResult { stdout: suggested_past_short_split }
-  })
-}
-
-test "a watch's decimals are accepted" with scenarios {
-  profile = `"100 m", "heading": "N"}, {"at": "1.24274238447467 mi", "elevation": "102.4000015 m"}`
-  text = flat_meet("3 km", `"5 km in 19:40"`)
-    .replace(`"3 km", "elevation": "0 m"`, `"3 km", "elevation": "-0.30000000000000004 ft"`)
-    .replace(`"0 m"}`, profile)
-    .replace(`"plans"`, `"wind": {"speed": "3.4000000954 m/s", "from": "N"}, "plans"`)
-  with_meet(text, () => {
-    expect run_command("race meet.json") == ada_alone_in("11:34.1")
   })
 }

@@ -1,0 +1,50 @@
+// The meets that the tests of several commands share. A meet for one test is written in that test.
+
+import ../drafts {
+  CourseDraft, MeetDraft, PlanDraft, PointDraft, RunnerDraft, anonymous, flat_course, named,
+  no_variation, north_wind, out_and_back, pack, plan, runner, scored_by, team,
+}
+
+// 5 km that rises 125 m to halfway, and comes back down.
+pub const long_climb = CourseDraft {
+  profile: [
+    PointDraft { at: "0 m" },
+    PointDraft { at: "2500 m", elevation: "125 m" },
+    PointDraft { at: "5 km" },
+  ],
+}
+
+pub fn ada_alone(course: CourseDraft, take trials: List<Text>) -> MeetDraft {
+  MeetDraft {
+    course,
+    scoring: scored_by(1),
+    variation: no_variation,
+    teams: [team("North", [runner("Ada", trials)])],
+  }
+}
+
+// Ada and Bea have no rivals, and run as a pack for some of 2 km.
+pub fn together_until(until: Str) -> MeetDraft {
+  MeetDraft {
+    course: flat_course("2 km"),
+    scoring: scored_by(1),
+    variation: no_variation,
+    teams: [team("North", named([("Ada", "19:40"), ("Bea", "20:20")]))],
+    plans: [plan("Together", [pack(until)])],
+  }
+}
+
+pub const ada_to_dara =
+  named([("Ada", "19:40"), ("Bea", "20:20"), ("Cleo", "20:45"), ("Dara", "21:30")])
+
+// These runners against three of South, with no variation.
+pub fn steady_dual(take north: List<RunnerDraft>, take plans: List<PlanDraft>) -> MeetDraft {
+  MeetDraft {
+    course: out_and_back("1600 m", "3200 m"),
+    wind: north_wind("12 mph"),
+    scoring: scored_by(2, displacers: 1, tiebreaks: ["next_runner"]),
+    variation: no_variation,
+    teams: [team("North", north), team("South", anonymous(["19:55", "20:32", "21:10"]))],
+    plans,
+  }
+}
