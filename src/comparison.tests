@@ -1,5 +1,5 @@
 import random
-import ./helpers { small_meet, small_meet_with }
+import ./helpers { invitational, small_meet, small_meet_with }
 import ./meet_file
 
 test "the totals are those of the races that the race command shows, across batches" {
@@ -23,8 +23,6 @@ test "the totals say how often a runner ran out, and where" {
   expect not empties.is_empty()
   expect run(entered, 7, 5)[1].runners[2].empty_at == empties
 }
-
-const invitational: Str = embed "../examples/invitational.json"
 
 test "a plan's totals in the example don't depend on which plans come before it" {
   entered = meet_file.read(invitational)

@@ -2,6 +2,8 @@ import ./course { Compass, Point, Wind }
 import ./traffic { Narrow }
 import ./units { Length, WindSpeed }
 
+pub const invitational: Str = embed "../examples/invitational.json"
+
 pub fn meters(count: Int) -> Length { Length { millimeters: count * 1000, written: "{count} m" } }
 
 pub fn millimeters(count: Int) -> Length { Length { millimeters: count, written: "{count} mm" } }

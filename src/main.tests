@@ -19,17 +19,6 @@ pub fn xcplan(arguments: Str, draft: MeetDraft) -> CommandResult {
   answer
 }
 
-const comparison_report: Str = embed "../test/small_meet_compare.txt"
-
-test "compare prints the same report for the same seed, and another for another" with scenarios {
-  with_meet(small_meet, () => {
-    expect run_command("compare meet.json --races 20")
-      == CommandResult { stdout: comparison_report }
-    other = run_command("compare meet.json --races 20 --seed 2").stdout
-    expect other.contains("from seed 2") and other.replace("seed 2", "seed 1") != comparison_report
-  })
-}
-
 // With no variation these finish in the order Greens, Reds, Blues, Blues, Reds, Blues. So the two
 // complete teams are level, Reds have the better first runner, and Blues the better last scorer.
 fn level_meet(scoring: Str) -> Text {
@@ -96,14 +85,6 @@ test "the seed changes the times only as far as the file's variation allows" wit
   })
 }
 
-test "a plan and its twin tie on every day, however wild the days are" with scenarios {
-  twins = small_meet_with(`{"name": "Own pace"}`, `{"name": "Twin", "packs": [{"until": "1 km"}]}`)
-    .replace(`"wind"`, `"variation": {"speed_percent": 10, "reserve_percent": 30}, "wind"`)
-  with_meet(twins, () => {
-    expect run_command("compare meet.json --races 70").stdout.contains("better in 0%, worse in 0%")
-  })
-}
-
 test "a mistake in the meet exits with 1, and prints no results" with scenarios {
   with_meet(small_meet_with(`"Bea"`, `"Ada"`), () => {
     expect run_command("race meet.json")
@@ -152,39 +133,6 @@ test "sprints alone are refused for a long race, on any team" with scenarios {
   with_meet(text, () => {
     expect run_command("{command} meet.json")
       == refusal("{runner} needs a trial of at least 1500 m")
-  })
-}
-
-const two_pairs = """
-  \{"our_team": "North", "scoring": \{"scorers": 2, "displacers": 0, "tiebreaks": []},
-  "course": \{"profile": [\{"at": "0 m", "elevation": "0 m"}, \{"at": "3 km", "elevation": "0 m"}]},
-  "plans": [\{"name": "Own pace"}, \{"name": "Together", "packs": [\{"until": "2 km"}]}],
-  "teams": [
-    \{"name": "North", "runners": [
-      \{"name": "Ada", "trials": ["1600 m in 5:32", "5 km in 19:05"]},
-      \{"name": "Bea", "trials": ["1600 m in 6:18", "5 km in 21:20"]}
-    ]},
-    \{"name": "South", "runners": [\{"trials": ["5 km in 19:30"]}, \{"trials": ["5 km in 20:10"]}]}
-  ]}
-  """
-
-const report_of_29: Str = embed "../test/two_pairs_29_races.txt"
-const report_of_30: Str = embed "../test/two_pairs_30_races.txt"
-
-test "a best plan is named from 30 races, and not from 29" with scenarios {
-  with_meet(two_pairs, () => {
-    expect run_command("compare meet.json --races 30") == CommandResult { stdout: report_of_30 }
-    expect run_command("compare meet.json --races 29") == CommandResult { stdout: report_of_29 }
-  })
-}
-
-const invitational: Str = embed "../examples/invitational.json"
-
-test "two lucky races in the example name no best plan" with scenarios {
-  with_meet(invitational, () => {
-    report = run_command("compare meet.json --races 2 --seed 10").stdout
-    expect not report.contains("scores best")
-    expect report.lines().has("Too few races to name a best plan: run at least 30.")
   })
 }
 
@@ -344,33 +292,7 @@ fn steady_dual(north: Str, plans: Str) -> Text {
 
 const four_named = named([("Ada", "19:40"), ("Bea", "20:20"), ("Cleo", "20:45"), ("Dara", "21:30")])
 
-const rests_report: Str = embed "../test/rests_compare.txt"
-const anonymous_rests_report: Str = embed "../test/rests_anonymous.txt"
 const suggested_beside_rests: Str = embed "../test/rests_suggest.txt"
-
-test "compare shows what resting a runner costs, with or without a pack" with scenarios {
-  plans = """
-    \{"name": "Together", "packs": [\{"until": "1 mi"}]},
-    \{"name": "No Dara", "rests": ["Dara"], "packs": [\{"until": "1 mi"}]},
-    \{"name": "Rest Bea", "rests": ["Bea"]}
-    """
-  with_meet(steady_dual(four_named, plans), () => {
-    expect run_command("compare meet.json --races 30") == CommandResult { stdout: rests_report }
-  })
-}
-
-test "anonymous runners keep their numbers when others rest" with scenarios {
-  north = anonymous(["19:40", "20:20", "20:45", "21:30"])
-  text = steady_dual(north, `{"name": "Rest two", "rests": ["#3", "#1"]}, {"name": "Everyone"}`)
-    .replace(
-      `"course": {`,
-      `"unit": "km", "course": {"narrows": [{"from": "300 m", "to": "1200 m", "abreast": 1}],`,
-    )
-  with_meet(text, () => {
-    expect run_command("compare meet.json --races 40 --seed 5")
-      == CommandResult { stdout: anonymous_rests_report }
-  })
-}
 
 test "suggest searches with the whole team, and reports on the plans with their rests"
     with scenarios {
@@ -406,34 +328,6 @@ test "a plan may rest the only runner in the meet" with scenarios {
     expect run_command("compare meet.json").stdout.contains("Runs out at\nResting: Ada\n")
     expect run_command("suggest meet.json --races 2").stdout
       .contains("Only Suggested has a team score")
-  })
-}
-
-// 5 km that rises 125 m to halfway, and comes back down.
-fn over_long_climb(text: Str) -> Text {
-  text.replace(`{"at": "5 km"`, `{"at": "2500 m", "elevation": "125 m"}, {"at": "5 km"`)
-}
-
-const long_climb_dual = over_long_climb("""
-  \{"our_team": "North", "scoring": \{"scorers": 3, "displacers": 0, "tiebreaks": []},
-  "course": \{"profile": [\{"at": "0 m", "elevation": "0 m"}, \{"at": "5 km", "elevation": "0 m"}]},
-  "plans": [\{"name": "Own pace"}, \{"name": "Team pack", "packs": [\{"until": "1 mi"}]}],
-  "teams": [
-    \{"name": "North", "runners": [
-      \{"name": "Ada", "trials": ["1600 m in 5:32", "5 km in 19:05"]},
-      \{"name": "Bea", "trials": ["1600 m in 5:52", "5 km in 19:50"]},
-      \{"name": "Cleo", "trials": ["1600 m in 6:10", "5 km in 20:35"]}
-    ]},
-    {anonymous_team("South", ["19:20", "19:55", "20:25"])}
-  ]}
-  """)
-
-const long_climb_report: Str = embed "../test/long_climb_compare.txt"
-
-test "compare gives the range of places where a reserve gets low or runs out" with scenarios {
-  with_meet(long_climb_dual, () => {
-    expect run_command("compare meet.json --races 40")
-      == CommandResult { stdout: long_climb_report }
   })
 }
 

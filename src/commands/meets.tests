@@ -14,6 +14,9 @@ pub const long_climb = CourseDraft {
   ],
 }
 
+pub const ada = runner("Ada", ["1600 m in 5:32", "5 km in 19:05"])
+pub const bea = runner("Bea", ["1600 m in 5:52", "5 km in 19:50"])
+
 pub fn ada_alone(course: CourseDraft, take trials: List<Text>) -> MeetDraft {
   MeetDraft {
     course,
