@@ -182,78 +182,6 @@ fn anonymous_team(name: Str, times: [Str]) -> Text {
   "\{\"name\": \"{name}\", \"runners\": [{anonymous(times)}]}"
 }
 
-const suggested_team_pack: Str = embed "../test/suggest_team_pack.txt"
-const suggested_at_any_risk: Str = embed "../test/suggest_any_risk.txt"
-const already_planned: Str = embed "../test/suggest_already_planned.txt"
-const suggested_two_packs: Str = embed "../test/suggest_two_packs.txt"
-const suggested_no_packs: Str = embed "../test/suggest_no_packs.txt"
-
-test "suggest prints a safe plan and its report, and leaves the file alone" with scenarios {
-  with_meet(three_fours(), () => {
-    expect run_command("suggest meet.json") == CommandResult { stdout: suggested_team_pack }
-    expect scenarios.read_file("meet.json") == three_fours()
-  })
-}
-
-test "a higher risk allows a faster pacer" with scenarios {
-  with_meet(three_fours(), () => {
-    expect run_command("suggest meet.json --risk 100 --races 100")
-      == CommandResult { stdout: suggested_at_any_risk }
-  })
-}
-
-test "a plan that's already in the file is named, and isn't added again" with scenarios {
-  plans = """
-    \{"name": "Own pace"},
-    \{"name": "Chase Ada", "packs": [\{"pacer": "Ada", "until": "1 mi"}]},
-    \{"name": "Team pack", "packs": [\{"until": "1760 yd"}]}
-    """
-  with_meet(three_fours(plans: plans), () => {
-    expect run_command("suggest meet.json --races 50") == CommandResult { stdout: already_planned }
-  })
-}
-
-test "a team with a gap in it is given two packs" with scenarios {
-  text = out_and_back("""
-    "wind": \{"speed": "20 mph", "from": "N"}, "unit": "km", "splits": ["800 m", "1600 m"],
-    "scoring": \{"scorers": 3, "displacers": 1, "tiebreaks": []},
-    "plans": [\{"name": "Own pace"}],
-    "teams": [
-      {anonymous_team("North", ["22:10", "19:00", "22:30", "19:15", "22:35"])},
-      {anonymous_team("South", ["18:55", "19:10", "22:05", "22:20"])},
-      {anonymous_team("East", ["19:05", "19:20", "22:15", "22:30"])}
-    ]
-    """)
-  with_meet(text, () => {
-    expect run_command("suggest meet.json --seed 3 --races 10")
-      == CommandResult { stdout: suggested_two_packs }
-  })
-}
-
-test "a plan with no packs is suggested if none helps" with scenarios {
-  text = out_and_back("""
-    "scoring": \{"scorers": 2, "displacers": 0, "tiebreaks": []},
-    "plans": [\{"name": "suggested", "packs": [\{"until": "1 mi"}]}],
-    "teams": [
-      \{"name": "North", "runners": [
-        \{"name": "Ada", "trials": ["5 km in 19:00"]}, \{"name": "Bea", "trials": ["5 km in 22:00"]}
-      ]},
-      {anonymous_team("South", ["19:10", "21:50"])}
-    ]
-    """)
-  with_meet(text, () => {
-    expect run_command("suggest meet.json --races 30")
-      == CommandResult { stdout: suggested_no_packs }
-  })
-}
-
-test "an incomplete team is told that there's no plan to suggest" with scenarios {
-  with_meet(three_fours(scorers: 5), () => {
-    expect run_command("suggest meet.json")
-      == CommandResult { stdout: "North is incomplete, so there is no plan to suggest.\n" }
-  })
-}
-
 test "suggest refuses a bad option" with scenarios {
   (option, value) = each(("--risk", "101"), ("--risk", "-1"), ("--risk", "2.5"), ("--races", "0"))
   with_meet(three_fours(), () => {
@@ -291,17 +219,6 @@ fn steady_dual(north: Str, plans: Str) -> Text {
 }
 
 const four_named = named([("Ada", "19:40"), ("Bea", "20:20"), ("Cleo", "20:45"), ("Dara", "21:30")])
-
-const suggested_beside_rests: Str = embed "../test/rests_suggest.txt"
-
-test "suggest searches with the whole team, and reports on the plans with their rests"
-    with scenarios {
-  plans = `{"name": "Own pace"}, {"name": "Rest Ada", "rests": ["Ada"]}`
-  with_meet(steady_dual(four_named, plans), () => {
-    expect run_command("suggest meet.json --races 30")
-      == CommandResult { stdout: suggested_beside_rests }
-  })
-}
 
 test "a mistake in the rests names the runner and the plan" with scenarios {
   command = each("compare", "race", "suggest")
@@ -356,19 +273,5 @@ test "a pack of one meter is a mistake" with scenarios {
     expect run_command("{command} meet.json") == refusal(
       `a pack in plan "Together" ends at 1 m, but has to last at least 100 m or the whole race, and end no later than the finish at 2 km`
     )
-  })
-}
-
-const suggested_past_short_split: Str = embed "../test/suggest_no_short_pack.txt"
-
-test "suggest doesn't end a pack at a split that's short of 100 m" with scenarios {
-  fields = """
-    "wind": \{"speed": "10 mph", "from": "N"}, "splits": ["50 m", "1 km"],
-    "scoring": \{"scorers": 2, "displacers": 0, "tiebreaks": []}, "plans": [\{"name": "Own pace"}]
-    """
-  south = ", " + anonymous_team("South", ["20:07", "20:10"])
-  with_meet(steady_pair(("20:05", "20:09"), fields, south), () => {
-    expect run_command("suggest meet.json --races 30")
-      == CommandResult { stdout: suggested_past_short_split }
   })
 }

@@ -51,3 +51,20 @@ pub fn steady_dual(take north: List<RunnerDraft>, take plans: List<PlanDraft>) -
     plans,
   }
 }
+
+// Three teams of four, who all score. North's runners aren't listed in order of speed.
+pub const three_fours = MeetDraft {
+  course: out_and_back("1600 m", "3200 m"),
+  wind: north_wind("8 mph"),
+  scoring: scored_by(4),
+  teams: [
+    team("North", named([
+      ("Bea", "20:20"),
+      ("Ada", "19:40"),
+      ("Dara", "21:20"),
+      ("Cleo", "20:40"),
+    ])),
+    team("South", anonymous(["19:35", "20:10", "20:35", "21:10"])),
+    team("East", anonymous(["19:50", "20:25", "20:50", "21:25"])),
+  ],
+}
