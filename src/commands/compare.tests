@@ -7,14 +7,18 @@ import ../drafts {
 }
 import ../helpers { invitational }
 import ../main { with_meet, xcplan }
-import ./meets { ada, ada_to_dara, bea, long_climb, steady_dual }
+import ./meets { ada, ada_to_dara, bea, hill_dual, long_climb, steady_dual }
 
 const small_meet_report: Str = embed "../../test/small_meet_compare.txt"
 const report_of_29: Str = embed "../../test/two_pairs_29_races.txt"
 const report_of_30: Str = embed "../../test/two_pairs_30_races.txt"
 const long_climb_report: Str = embed "../../test/long_climb_compare.txt"
+const one_race_in_km: Str = embed "../../test/one_race_in_km.txt"
 const rests_report: Str = embed "../../test/rests_compare.txt"
 const anonymous_rests_report: Str = embed "../../test/rests_anonymous.txt"
+const first_plan_incomplete: Str = embed "../../test/first_plan_incomplete.txt"
+const one_plan_scores: Str = embed "../../test/one_plan_scores.txt"
+const no_plan_scores: Str = embed "../../test/no_plan_scores.txt"
 
 test "compare prints the same report for the same seed, and another for another" with scenarios {
   expect xcplan("compare meet.json --races 20", small_meet)
@@ -71,6 +75,18 @@ test "compare gives the range of places where a reserve gets low or runs out" wi
     == CommandResult { stdout: long_climb_report }
 }
 
+test "one race of one plan is reported in kilometers, with each split once and in order"
+    with scenarios {
+  draft = MeetDraft {
+    ..hill_dual,
+    plans: [plan("Chase Ada", [pack("3 km", pacer: "Ada")])],
+    unit: "km",
+    splits: ["2 km", "440 yd", "3000 m", "2000 m"],
+  }
+
+  expect xcplan("compare meet.json --races 1", draft) == CommandResult { stdout: one_race_in_km }
+}
+
 test "compare shows what resting a runner costs, with or without a pack" with scenarios {
   draft = steady_dual(ada_to_dara, [
     plan("Together", [pack("1 mi")]),
@@ -90,4 +106,23 @@ test "anonymous runners keep their numbers when others rest" with scenarios {
   draft = MeetDraft { ..dual.with_narrow("300 m", "1200 m", 1), unit: "km" }
   expect xcplan("compare meet.json --races 40 --seed 5", draft)
     == CommandResult { stdout: anonymous_rests_report }
+}
+
+const rest_two = plan("Rest two", rests: ["Ada", "Bea"])
+const together = plan("Together", [pack("1 km")])
+
+test "if the first plan rests too many, the others are set against the second" with scenarios {
+  draft = hill_dual.with_plans([rest_two, own_pace, together])
+  expect xcplan("compare meet.json --races 40", draft)
+    == CommandResult { stdout: first_plan_incomplete }
+}
+
+test "if just one plan has a score, the verdict says so, even from a few races" with scenarios {
+  draft = hill_dual.with_plans([rest_two, together])
+  expect xcplan("compare meet.json --races 5", draft) == CommandResult { stdout: one_plan_scores }
+}
+
+test "a team that enters too few has no scores, but still gets splits" with scenarios {
+  draft = MeetDraft { ..hill_dual, scoring: scored_by(5, displacers: 2), plans: [together] }
+  expect xcplan("compare meet.json --races 10", draft) == CommandResult { stdout: no_plan_scores }
 }

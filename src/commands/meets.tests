@@ -1,8 +1,8 @@
 // The meets that the tests of several commands share. A meet for one test is written in that test.
 
 import ../drafts {
-  CourseDraft, MeetDraft, PlanDraft, PointDraft, RunnerDraft, anonymous, flat_course, named,
-  no_variation, north_wind, out_and_back, pack, plan, runner, scored_by, team,
+  CourseDraft, MeetDraft, NarrowDraft, PlanDraft, PointDraft, RunnerDraft, anonymous, flat_course,
+  named, no_variation, north_wind, out_and_back, pack, plan, runner, scored_by, team,
 }
 
 // 5 km that rises 125 m to halfway, and comes back down.
@@ -66,5 +66,23 @@ pub const three_fours = MeetDraft {
     ])),
     team("South", anonymous(["19:35", "20:10", "20:35", "21:10"])),
     team("East", anonymous(["19:50", "20:25", "20:50", "21:25"])),
+  ],
+}
+
+// Three against three, up a narrow hill into the wind and down again.
+pub const hill_dual = MeetDraft {
+  course: CourseDraft {
+    profile: [
+      PointDraft { at: "0 m", elevation: "10 m", heading: "N" },
+      PointDraft { at: "1200 m", elevation: "40 m", heading: "S" },
+      PointDraft { at: "3 km", elevation: "10 m" },
+    ],
+    narrows: [NarrowDraft { from: "400 m", to: "600 m", abreast: 2 }],
+  },
+  wind: north_wind("15 km/h"),
+  scoring: scored_by(2, displacers: 1, tiebreaks: ["next_runner"]),
+  teams: [
+    team("North", [ada, bea, runner("Cleo", ["5 km in 20:40"])]),
+    team("South", anonymous(["19:20", "19:55", "20:25"])),
   ],
 }

@@ -2,12 +2,14 @@
 
 import server/scenarios { CommandResult }
 import ../drafts {
-  CourseDraft, MeetDraft, PointDraft, flat_course, named, north_wind, pack, plan, small_meet,
+  CourseDraft, MeetDraft, PointDraft, anonymous, flat_course, named, no_variation, north_wind, pack,
+  plan, scored_by, small_meet, team,
 }
 import ../main { rows_of, xcplan }
 import ./meets { ada_alone, ada_to_dara, long_climb, steady_dual, together_until }
 
 const small_meet_sheet: Str = embed "../../test/small_meet_race.txt"
+const three_way_tie: Str = embed "../../test/three_way_tie_race.txt"
 const twins_sheet: Str = embed "../../test/twins_race.txt"
 const rests_sheet: Str = embed "../../test/rests_race.txt"
 
@@ -29,6 +31,23 @@ fn ada_alone_in(time: Str) -> CommandResult {
 test "race prints the results under each plan" with scenarios {
   expect xcplan("race meet.json", small_meet) == CommandResult { stdout: small_meet_sheet }
   expect xcplan("race meet.json --number 2", small_meet).stdout.starts_with("Race 2 of seed 1")
+}
+
+test "a tie of three that head to head leaves level goes to the next tiebreak" with scenarios {
+  draft = MeetDraft {
+    course: flat_course("3 km"),
+    scoring: scored_by(3, tiebreaks: ["head_to_head", "last_scorer"], places: "overall"),
+    variation: no_variation,
+    teams: [
+      team("North", anonymous(["19:00", "21:40", "24:20"])),
+      team("South", anonymous(["19:40", "22:20", "23:00"])),
+      team("East", anonymous(["20:20", "21:00", "23:40"])),
+      team("West", anonymous(["18:00"])),
+    ],
+  }
+
+  expect xcplan("race meet.json --number 3 --seed 7", draft)
+    == CommandResult { stdout: three_way_tie }
 }
 
 test "trials that are close in length may be at any pace" with scenarios {

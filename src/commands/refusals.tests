@@ -5,7 +5,7 @@ import ../drafts {
   MeetDraft, RunnerDraft, flat_course, own_pace, pack, plan, scored_by, small_meet, team,
 }
 import ../main { xcplan }
-import ./meets { ada_alone, ada_to_dara, steady_dual, three_fours, together_until }
+import ./meets { ada_alone, ada_to_dara, hill_dual, steady_dual, three_fours, together_until }
 
 fn refusal(message: Str) -> CommandResult {
   CommandResult { exit_code: 1, stderr: "xcplan: meet.json: {message}\n" }
@@ -40,6 +40,23 @@ test "sprints alone are refused for a long race, on any team" with scenarios {
 
   expect xcplan("{command} meet.json", draft)
     == refusal("{sprinter} needs a trial of at least 1500 m")
+}
+
+test "a trial that's too short is reported before earlier trials, splits and plans" with scenarios {
+  var draft = hill_dual.with_splits(["4 km"]).with_plans([plan("Sore", rests: ["Zoe"])])
+  draft.teams[1] = team("South", [
+    RunnerDraft { trials: ["1600 m in 6:30", "5 km in 19:20"] },
+    RunnerDraft { trials: ["800 m in 2:40"] },
+  ])
+
+  expect xcplan("compare meet.json", draft)
+    == refusal("#2 of South needs a trial of at least 1500 m")
+}
+
+test "a pacer has to be in her pack" with scenarios {
+  draft = hill_dual.with_plans([plan("Pair", [pack("1 km", ["Ada", "Bea"], pacer: "Cleo")])])
+  expect xcplan("compare meet.json", draft)
+    == refusal(`Cleo paces a pack in plan "Pair" that she isn't in`)
 }
 
 test "a pack of one meter is a mistake" with scenarios {

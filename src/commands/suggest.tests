@@ -6,7 +6,7 @@ import ../drafts {
   own_pace, pack, plan, scored_by, team,
 }
 import ../main { xcplan }
-import ./meets { ada_to_dara, steady_dual, three_fours }
+import ./meets { ada_to_dara, hill_dual, steady_dual, three_fours }
 
 const team_pack: Str = embed "../../test/suggest_team_pack.txt"
 const at_any_risk: Str = embed "../../test/suggest_any_risk.txt"
@@ -15,6 +15,7 @@ const two_packs: Str = embed "../../test/suggest_two_packs.txt"
 const no_packs: Str = embed "../../test/suggest_no_packs.txt"
 const past_short_split: Str = embed "../../test/suggest_no_short_pack.txt"
 const beside_rests: Str = embed "../../test/rests_suggest.txt"
+const no_packs_beside_rest: Str = embed "../../test/suggest_beside_rest.txt"
 
 test "suggest prints a safe plan and its report, and leaves the file alone" with scenarios {
   expect xcplan("suggest meet.json", three_fours) == CommandResult { stdout: team_pack }
@@ -89,6 +90,13 @@ test "suggest searches with the whole team, and reports on the plans with their 
     with scenarios {
   draft = steady_dual(ada_to_dara, [own_pace, plan("Rest Ada", rests: ["Ada"])])
   expect xcplan("suggest meet.json --races 30", draft) == CommandResult { stdout: beside_rests }
+}
+
+test "a plan with no packs is added if the file's only one like it rests someone" with scenarios {
+  var draft = hill_dual.with_plans([plan("Rest Cleo", rests: ["Cleo"])])
+  draft.teams[1] = team("South", anonymous(["24:20", "24:55"]))
+  expect xcplan("suggest meet.json --races 30", draft)
+    == CommandResult { stdout: no_packs_beside_rest }
 }
 
 test "an incomplete team is told that there's no plan to suggest" with scenarios {
