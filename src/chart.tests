@@ -1,5 +1,5 @@
-import ./helpers { narrow, point, small_meet_with }
-import ./meet_file
+import ./drafts { small_meet }
+import ./helpers { narrow, point }
 
 const level = Course([point(0, 5), point(500, 5)], none)
 
@@ -14,6 +14,6 @@ test "even a short narrow stretch shows, with its width" {
 }
 
 test "labels that would collide are left out of the axis" {
-  crowded = small_meet_with(`"wind"`, `"splits": ["200 m", "240 m", "600 m"], "wind"`)
-  expect axis(meet_file.read(crowded)) == "    |200 m    |600 m"
+  crowded = small_meet.with_splits(["200 m", "240 m", "600 m"])
+  expect axis(crowded.read()) == "    |200 m    |600 m"
 }

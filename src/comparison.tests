@@ -1,9 +1,10 @@
 import random
-import ./helpers { invitational, small_meet, small_meet_with }
+import ./drafts { pack, small_meet, small_meet_packing }
+import ./helpers { invitational }
 import ./meet_file
 
 test "the totals are those of the races that the race command shows, across batches" {
-  entered = meet_file.read(small_meet)
+  entered = small_meet.read()
   races = batch_size + 2
   singly = List.filled_by(races, at => results.run_plans(entered, 7, at + 1)[1])
   totals = run(entered, 7, races)[1]
@@ -16,7 +17,7 @@ test "the totals are those of the races that the race command shows, across batc
 }
 
 test "the totals say how often a runner ran out, and where" {
-  entered = meet_file.read(small_meet_with(`"until": "1 km"`, `"until": "2 km", "pacer": "Ada"`))
+  entered = small_meet_packing([pack("2 km", pacer: "Ada")]).read()
   empties = List
     .filled_by(5, at => results.run_plans(entered, 7, at + 1)[1])
     .filter_map(race => race.outcome.traces[5].empty_at)
@@ -32,7 +33,7 @@ test "a plan's totals in the example don't depend on which plans come before it"
 }
 
 test "an incomplete team has no standings, but its runners have times" {
-  totals = run(meet_file.read(small_meet_with(`"scorers": 2`, `"scorers": 4`)), 1, 3)[0]
+  totals = run(small_meet.with_scorers(4).read(), 1, 3)[0]
   expect totals.standings.is_empty() and totals.runners.all(runner => runner.times[0] > 0)
 }
 

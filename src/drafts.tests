@@ -46,6 +46,10 @@ pub fn MeetDraft.with_plans(self, take plans: List<PlanDraft>) -> MeetDraft {
   MeetDraft { ..self, plans }
 }
 
+pub fn MeetDraft.with_scorers(self, scorers: Int) -> MeetDraft {
+  MeetDraft { ..self, scoring: ScoringDraft { ..@scoring, scorers } }
+}
+
 pub fn MeetDraft.with_splits(self, take splits: List<Text>) -> MeetDraft {
   MeetDraft { ..self, splits }
 }

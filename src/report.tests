@@ -1,5 +1,7 @@
-import ./helpers { small_meet, small_meet_with }
-import ./meet_file
+import ./drafts {
+  MeetDraft, VariationDraft, anonymous, flat_course, north_wind, own_pace, pack, plan, scored_by,
+  small_meet, small_meet_packing, team,
+}
 import ./standings { Standing }
 
 fn scoring(scores: [Int]) -> PlanTotals {
@@ -17,7 +19,7 @@ test "the usual range leaves out the best and worst tenth" {
 }
 
 test "the verdict names the lower score, unless chance could explain it" {
-  entered = meet_file.read(small_meet)
+  entered = small_meet.read()
   expect verdict(entered, [thirty(30, 60), thirty(28, 58)], 30)
     == "Pack scores best, 2.00 points lower than Own pace on average.\n"
   expect verdict(entered, [thirty(30, 60), thirty(25, 64)], 30).contains("too close to call")
@@ -26,9 +28,7 @@ test "the verdict names the lower score, unless chance could explain it" {
 }
 
 test "of three plans, each is set against the first, and the lead is over the runner-up" {
-  entered = meet_file.read(
-    small_meet_with(`{"name": "Own pace"}`, `{"name": "Own pace"}, {"name": "Other"}`)
-  )
+  entered = small_meet.with_plans([own_pace, plan("Other"), plan("Pack")]).read()
   totals = [thirty(30, 60), thirty(20, 50), thirty(23, 53)]
   expect score_table(entered, totals, 30).count("better in 100%, worse in 0%") == 2
   expect verdict(entered, totals, 30)
@@ -50,59 +50,79 @@ test "no report of a handful of races ranks the plans, however far apart they ar
   seed: Int,
   is_reckless: Bool,
 ) {
-  pack = if is_reckless { `"until": "2 km", "pacer": "Ada"` } else { `"until": "1 km"` }
-  text = compare(meet_file.read(small_meet_with(`"until": "1 km"`, pack)), seed, races)
+  packed = if is_reckless { pack("2 km", pacer: "Ada") } else { pack("1 km") }
+  text = compare(small_meet_packing([packed]).read(), seed, races)
   expect text.lines().filter(line => line.contains("best"))
     == ["Too few races to name a best plan: run at least 30."]
 }
 
 test "an incomplete team is told why it has no score" {
-  text = compare(meet_file.read(small_meet_with(`"scorers": 2`, `"scorers": 4`)), 1, 3)
+  text = compare(small_meet.with_scorers(4).read(), 1, 3)
   expect text.contains("Reds has 3 runners and needs 4 to score") and not text.contains("Wins")
   expect not text.contains("Too few races")
 }
 
-table Edge           | piece: Str                       | replacement: Str {
-  gale               | `"8 mph"`                        | `"20 m/s"`
-  cliff              | `"20 m"`                         | `"-500 m"`
-  all_single_file    | `"from": "300 m", "to": "400 m"` | `"from": "0 m", "to": "2 km"`
-  pack_to_the_line   | `"until": "1 km"`                | `"until": "2 km", "pacer": "Ada"`
-  briefest_pack      | `"Own pace"}`                    | `"Brief", "packs": [{"until": "100 m"}]}`
-  walker             | "5 km in 22:00"                  | "1600 m in 46:40"
-  flier              | "5 km in 17:30"                  | "6.7 km in 16:40"
-  tiny_reserve       | "5 km in 20:30"                  | `1601 m in 6:40", "3201 m in 13:20`
-  huge_reserve       | "5 km in 19:50"                  | `600 km in 1538:00", "1000 km in 9000:00`
-  wild_days          | `"wind"`                         | `"variation": {"speed_percent": 10, "reserve_percent": 30}, "wind"`
-  empty_team         | `"teams": [`                     | `"teams": [{"name": "Golds", "runners": []},`
-  endless_displacers | `"displacers": 1`                | `"displacers": 9223372036854775807`
-  split_at_the_gun   | `"plans"`                        | `"splits": ["0.001 m"], "plans"`
+type Edge =
+  | gale
+  | cliff
+  | all_single_file
+  | pack_to_the_line
+  | briefest_pack
+  | walker
+  | flier
+  | tiny_reserve
+  | huge_reserve
+  | wild_days
+  | empty_team
+  | endless_displacers
+  | split_at_the_gun
+
+// Gives the small meet one extreme setting.
+fn Edge.apply(self, edit draft: MeetDraft) {
+  match self {
+    :gale => draft.wind = north_wind("20 m/s")
+    :cliff => draft.course.profile[1].elevation = "-500 m"
+    :all_single_file => draft = draft.with_narrow("0 m", "2 km", 1)
+    :pack_to_the_line => draft.plans[1].packs = [pack("2 km", pacer: "Ada")]
+    :briefest_pack => draft.plans[0] = plan("Brief", [pack("100 m")])
+    :walker => draft = draft.with_trials("Cleo of Reds", ["1600 m in 46:40"])
+    :flier => draft = draft.with_trials("#1 of Greens", ["6.7 km in 16:40"])
+    :tiny_reserve => draft = draft.with_trials("Bea of Reds", ["1601 m in 6:40", "3201 m in 13:20"])
+    :huge_reserve =>
+      draft = draft.with_trials("#1 of Blues", ["600 km in 1538:00", "1000 km in 9000:00"])
+    :wild_days => draft.variation = VariationDraft { speed_percent: 10, reserve_percent: 30 }
+    :empty_team => draft.teams.insert(0, team("Golds", []))
+    :endless_displacers => draft.scoring.displacers = Int.max_value()
+    :split_at_the_gun => draft.splits = ["0.001 m"]
+  }
 }
 
 test "any mix of extreme settings gives a report" (edges: List<Edge>, seed: Int) {
-  var text: Text = small_meet
-  for edge in Set.of(edges) { text = text.replace(edge.piece, edge.replacement) }
-  expect compare(meet_file.read(text), seed, 2).contains("Target splits: Pack")
+  var draft = small_meet
+  for edge in Set.of(edges) { edge.apply(edit draft) }
+  expect compare(draft.read(), seed, 2).contains("Target splits: Pack")
 }
 
 test "each extreme setting applies to the meet" {
-  edge = each(Edge.all)
-  expect compare(meet_file.read(small_meet_with(edge.piece, edge.replacement)), 1, 2)
-    .contains("Wins")
+  var draft = small_meet
+  each(Edge.all).apply(edit draft)
+  expect draft != small_meet and compare(draft.read(), 1, 2).contains("Wins")
 }
 
 test "a course that's shorter than one step gives a report" {
-  text = """
-    \{"our_team": "A", "scoring": \{"scorers": 1, "displacers": 0, "tiebreaks": []},
-    "course": \{"profile": [\{"at": "0 m", "elevation": "0 m"}, \{"at": "0.01 m", "elevation": "0 m"}]},
-    "teams": [\{"name": "A", "runners": [\{"trials": ["5 km in 20:00"]}]}], "plans": [\{"name": "P"}]}
-    """
-  expect compare(meet_file.read(text), 1, 1).contains("Add a second plan")
+  draft = MeetDraft {
+    course: flat_course("0.01 m"),
+    scoring: scored_by(1),
+    teams: [team("North", anonymous(["20:00"]))],
+  }
+
+  expect compare(draft.read(), 1, 1).contains("Add a second plan")
 }
 
 // The small meet, with plans called A, B and so on that rest these runners. Ours are 3, 4 and 5.
 fn resting(plans: [[Int]]) -> Meet {
   Meet {
-    ..meet_file.read(small_meet),
+    ..small_meet.read(),
     plans: List.filled_by(plans.size, at => Plan { name: "ABCD"[at..at + 1], rests: plans[at] }),
   }
 }

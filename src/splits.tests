@@ -1,10 +1,9 @@
 import ./comparison
-import ./helpers { small_meet, small_meet_with }
-import ./meet_file
+import ./drafts { pack, small_meet, small_meet_packing }
 import ./results
 
 test "a row has a runner's averages, and says how often if it isn't always" {
-  entered = meet_file.read(small_meet)
+  entered = small_meet.read()
   cleo = RunnerTotals {
     id: 5,
     times: entered.setup.marks.map(mark => 4 * if mark == units.mile { 400_000 } else { 505_000 }),
@@ -20,7 +19,7 @@ test "a row has a runner's averages, and says how often if it isn't always" {
 }
 
 test "the table has a row for each of our runners" {
-  entered = meet_file.read(small_meet)
+  entered = small_meet.read()
   text = table_for(entered, comparison.run(entered, 1, 2)[0], 2)
   expect text.lines().map(line => line.cut(' ').0) == ["Runner", "Ada", "Bea", "Cleo"]
 }
@@ -49,8 +48,8 @@ test "every place in the table is one where it happened, at an end of the middle
   until: Hundreds,
   unit: Unit,
 ) {
-  chase = small_meet_with(`"until": "1 km"`, "\"until\": \"{until * 100} m\", \"pacer\": \"Ada\"")
-  entered = Meet { ..meet_file.read(chase), unit }
+  chase = small_meet_packing([pack("{until * 100} m", pacer: "Ada")])
+  entered = Meet { ..chase.read(), unit }
   outcomes = List.filled_by(races, at => results.run_plans(entered, seed, at + 1)[1].outcome)
   for runner in comparison.run(entered, seed, races)[1].runners {
     [.., low_cell, empty_cell] = row_for(entered, runner, races) else panic("it has those")

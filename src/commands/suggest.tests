@@ -100,6 +100,6 @@ test "a plan with no packs is added if the file's only one like it rests someone
 }
 
 test "an incomplete team is told that there's no plan to suggest" with scenarios {
-  expect xcplan("suggest meet.json", MeetDraft { ..three_fours, scoring: scored_by(5) })
+  expect xcplan("suggest meet.json", three_fours.with_scorers(5))
     == CommandResult { stdout: "North is incomplete, so there is no plan to suggest.\n" }
 }
