@@ -5,6 +5,7 @@
 import json { Json }
 import ./meet { Meet }
 import ./meet_file
+import ./units
 
 pub data MeetDraft {
   our_team: Text = "North",
@@ -13,9 +14,9 @@ pub data MeetDraft {
   scoring: ScoringDraft,
   variation: VariationDraft? = none,
   teams: List<TeamDraft>,
-  plans: List<PlanDraft> = [own_pace],
   unit: Text? = none,
   splits: List<Text>? = none,
+  plans: List<PlanDraft> = [own_pace],  // last, so that a plan can be pasted at the end
 }
 
 pub MeetDraft is Json
@@ -33,6 +34,12 @@ pub data PlanDraft { name: Text, rests: List<Text>?, packs: List<PackDraft>? }
 pub data PackDraft { runners: List<Text>?, pacer: Text?, until: Text }
 
 pub fn MeetDraft.written(self) -> Text { json.encode(self) }
+
+// The file once this text has been pasted after its last plan.
+pub fn MeetDraft.written_with(self, pasted: Str) -> Text {
+  start = @written()
+  "{start.strip_suffix("]}") else panic("the plans come last")}, {pasted}]}"
+}
 
 pub fn MeetDraft.read(self) -> Meet { meet_file.read(@written()) }
 
@@ -182,4 +189,24 @@ pub fn small_meet_packing(
   take rests: List<Text>? = none,
 ) -> MeetDraft {
   small_meet.with_plans([own_pace, plan("Pack", packs, rests)])
+}
+
+// Runners with these sustainable paces, in seconds a kilometer. Each has only 30 m of reserve, so
+// that she can run out in a short race.
+fn at_paces(paces: [Int]) -> List<RunnerDraft> {
+  paces.map(pace => {
+    (short, long) = (units.clock_tenths(pace * 500), units.clock_tenths(pace * 2000))
+    RunnerDraft { trials: ["530 m in {short}", "2030 m in {long}"] }
+  })
+}
+
+// 300 m into a strong wind and 300 m back, which is quick to search. Ours are numbered from 4.
+pub fn short_meet(paces: [Int], scorers: Int, displacers: Int = 0) -> MeetDraft {
+  MeetDraft {
+    course: out_and_back("300 m", "600 m"),
+    wind: north_wind("25 mph"),
+    scoring: scored_by(scorers, displacers),
+    teams: [team("South", at_paces([226, 234, 262, 270])), team("North", at_paces(paces))],
+    splits: ["300 m"],
+  }
 }

@@ -1,14 +1,13 @@
 import random
 import ./days
-import ./helpers { short_meet, small_meet }
-import ./meet_file
+import ./drafts { MeetDraft, PackDraft, plan, short_meet, small_meet }
 import ./results
 
 expect next_seed(1) == 2 and next_seed(-1) == 0 and next_seed(Int.max_value()) == 0
 
 test "no day of the search is among the first 2,000 of the report" {
   seed = each(Int.min_value(), -1, 0, 1, Int.max_value())
-  entered = meet_file.read(small_meet)
+  entered = small_meet.read()
   searched = List.filled_by(final_races, at => {
     days.draw(entered.setup.usual, entered.variation, next_seed(seed), at + 1)
   })
@@ -43,16 +42,16 @@ test "a pack has to be better, and by more than chance" {
 }
 
 test "a team with one counting runner gets no packs" {
-  expect choose_packs(meet_file.read(short_meet([228, 232], scorers: 1)), 1, 100).is_empty()
+  expect choose_packs(short_meet([228, 232], scorers: 1).read(), 1, 100).is_empty()
 }
 
 test "a team that always wins gets no packs" {
-  expect choose_packs(meet_file.read(short_meet([180, 182, 184], scorers: 3)), 1, 100).is_empty()
+  expect choose_packs(short_meet([180, 182, 184], scorers: 3).read(), 1, 100).is_empty()
 }
 
 test "the slowest runner only chases the fastest if the coach accepts the risk" {
   (risk, runners) = each((10, [4, 5, 6][..]), (100, [4, 5, 6, 7][..]))
-  entered = meet_file.read(short_meet([228, 238, 246, 276], scorers: 4))
+  entered = short_meet([228, 238, 246, 276], scorers: 4).read()
   expect choose_packs(entered, 2, risk)
     == [Candidate { runners, pacer: 4, until: entered.splits[0] }]
 }
@@ -60,7 +59,7 @@ test "the slowest runner only chases the fastest if the coach accepts the risk" 
 // A slow search, written from the ticket's words. It reads each plan from a meet file, and runs one
 // race at a time. `first` and `pacer` are positions in the ranking.
 data ModelPack { until: Int, size: Int, first: Int, pacer: Int }
-data ModelSearch { text: Text, ranked: List<Int>, seed: Int, risk: Int }
+data ModelSearch { draft: MeetDraft, ranked: List<Int>, seed: Int, risk: Int }
 data ModelRaces { standings: List<Standing>, days_empty: Map<Int, Int> }
 
 fn ModelSearch.runners(self, pack: ModelPack) -> [Int] {
@@ -68,14 +67,14 @@ fn ModelSearch.runners(self, pack: ModelPack) -> [Int] {
 }
 
 fn ModelSearch.race(self, packs: [ModelPack], races: Int) -> ModelRaces {
-  names = meet_file.read(@text).runners.map(runner => "\"{runner.name}\"")
-  written = packs.map(pack => {
-    (runners, pacer) = (@runners(pack).map(id => names[id]).join(","), names[@ranked[pack.pacer]])
-    "\{\"runners\": [{runners}], \"pacer\": {pacer}, \"until\": \"{pack.until} m\"}"
+  names = @draft.read().runners.map(runner => runner.name)
+  written = packs.map(pack => PackDraft {
+    runners: @runners(pack).map(id => names[id]),
+    pacer: names[@ranked[pack.pacer]],
+    until: "{pack.until} m",
   })
 
-  entered =
-    meet_file.read(@text.replace(`"Own pace"`, "\"Model\", \"packs\": [{written.join(",")}]"))
+  entered = @draft.with_plans([plan("Model", written)]).read()
   var tally = ModelRaces { standings: [], days_empty: Map() }
   for number in 1..=races {
     race = results.run_plans(entered, @seed, number)[0]
@@ -133,11 +132,11 @@ fn ModelSearch.choose(self) -> List<ModelPack> {
 
 // Our runners have the same reserve, so pace ranks them.
 fn expect_model_agrees(paces: [Int], scorers: Int, displacers: Int, seed: Int, risk: Risk) {
-  text = short_meet(paces, scorers, displacers)
-  entered = meet_file.read(text)
+  draft = short_meet(paces, scorers, displacers)
+  entered = draft.read()
   ours = entered.our_runners()
   ranked = ours.sorted_by(id => (paces[id - ours[0]], id)).first_items(scorers + displacers)
-  model = ModelSearch { text, ranked, seed: seed + 1, risk }
+  model = ModelSearch { draft, ranked, seed: seed + 1, risk }
   expected = model.choose()
   expect choose_packs(entered, seed, risk)
       .map(pack => (pack.runners, pack.pacer, Int(pack.until.millimeters)))
