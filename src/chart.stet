@@ -2,7 +2,7 @@
 
 import unicode
 import ./body { low_percent }
-import ./comparison { PlanTotals, RunnerTotals }
+import ./comparison { PlanTally, RunnerTally }
 import ./course { Course }
 import ./meet { Meet }
 import ./traffic { Narrow }
@@ -58,21 +58,21 @@ fn axis(meet: Meet) -> Text {
   row
 }
 
-fn reserves(meet: Meet, runner: RunnerTotals, races: Int) -> Text {
+fn reserves(meet: Meet, runner: RunnerTally, races: Int) -> Text {
   full = 1000 * races
   column_ends(meet.setup.course)
-    .map(end => runner.reserves[meet.reading_at(end)])
+    .map(end => runner.reserve_sums[meet.reading_at(end)])
     .map(reserve => if reserve * 100 <= full * low_percent { "·" } else { bar(reserve, full) })
     .join("")
 }
 
-pub fn draw(meet: Meet, totals: [PlanTotals], races: Int) -> Text {
+pub fn draw(meet: Meet, tallies: [PlanTally], races: Int) -> Text {
   var rows: List<List<Text>> = [["Hills", hills(meet.setup.course)]]
   if not meet.setup.narrows.is_empty() {
     rows.push(["Abreast", widths(meet.setup.course, meet.setup.narrows)])
   }
 
-  for at, plan in totals {
+  for at, plan in tallies {
     rows.push([])
     rows.push([meet.plans[at].name, axis(meet)])
     for runner in plan.runners {

@@ -7,42 +7,41 @@ import ./race { Trace }
 import ./results { Results }
 import ./standings { Standing }
 
-// Sums over all the races, for one runner. `times` and `reserves` have one for each mark. `low_at`
-// and `empty_at` aren't sums: they have the position from each race in which it happened.
-pub data RunnerTotals {
+// One runner's races under one plan.
+pub data RunnerTally {
   id: Int,
-  times: List<Int>,
-  reserves: List<Int>,
-  finishes: Int = 0,
-  low_at: List<Int> = [],
-  empty_at: List<Int> = [],
+  time_sums: List<Int>,     // one for each mark
+  reserve_sums: List<Int>,  // one for each mark
+  place_sum: Int = 0,       // of her places in the whole field
+  low_positions: List<Int> = [],
+  ran_out_positions: List<Int> = [],
 }
 
-fn RunnerTotals.add(edit self, trace: Trace, finish: Int) {
+fn RunnerTally.add(edit self, trace: Trace, place: Int) {
   for mark, reading in trace.readings {
-    @times[mark] += reading.time
-    @reserves[mark] += reading.reserve_per_mille
+    @time_sums[mark] += reading.time
+    @reserve_sums[mark] += reading.reserve_per_mille
   }
 
-  @finishes += finish
-  if trace.low_at is some(position) { @low_at.push(position) }
-  if trace.empty_at is some(position) { @empty_at.push(position) }
+  @place_sum += place
+  if trace.low_at is some(position) { @low_positions.push(position) }
+  if trace.empty_at is some(position) { @ran_out_positions.push(position) }
 }
 
 // `standings` has the team's standing in each race, in order. It's empty if the team is incomplete.
 // `runners` has those of ours who start.
-pub data PlanTotals { standings: List<Standing>, runners: List<RunnerTotals> }
+pub data PlanTally { standings: List<Standing>, runners: List<RunnerTally> }
 
-fn PlanTotals.new(meet: Meet, plan: Plan) -> PlanTotals {
+fn PlanTally.new(meet: Meet, plan: Plan) -> PlanTally {
   zeros = List.filled(meet.setup.marks.size, 0)
-  PlanTotals {
+  PlanTally {
     standings: [],
     runners: meet.our_starters(plan.rests)
-      .map(id => RunnerTotals { id, times: zeros, reserves: zeros }),
+      .map(id => RunnerTally { id, time_sums: zeros, reserve_sums: zeros }),
   }
 }
 
-fn PlanTotals.add(edit self, race: Results, our_team: Int) {
+fn PlanTally.add(edit self, race: Results, our_team: Int) {
   if race.standings[our_team] is some(standing) { @standings.push(standing) }
   for edit runner in @runners {
     ahead = race.outcome.finish_order.find(runner.id) else panic("every starter finishes")
@@ -50,7 +49,7 @@ fn PlanTotals.add(edit self, race: Results, our_team: Int) {
   }
 }
 
-spec fn PlanTotals.covers(self, meet: Meet, seed: Int, plan: Int, races: Int) -> Bool {
+spec fn PlanTally.covers(self, meet: Meet, seed: Int, plan: Int, races: Int) -> Bool {
   0 <= plan < meet.plans.size
     and @standings.size
       == (if meet.has_enough(meet.our_team, meet.plans[plan]) { races } else { 0 })
@@ -61,16 +60,16 @@ spec fn PlanTotals.covers(self, meet: Meet, seed: Int, plan: Int, races: Int) ->
     }
 }
 
-spec fn is_tallied(totals: [PlanTotals], meet: Meet, seed: Int, races: Int) -> Bool {
-  totals.size == meet.plans.size
-    and every at, tally in totals { tally.covers(meet, seed, at, races) }
+spec fn is_tallied(tallies: [PlanTally], meet: Meet, seed: Int, races: Int) -> Bool {
+  tallies.size == meet.plans.size
+    and every at, tally in tallies { tally.covers(meet, seed, at, races) }
 }
 
 // Enough to keep the cores busy, without holding every race's traces at once.
 const batch_size = 64
 
-// Returns each plan's totals over races 1 to `races`.
-pub fn run(meet: Meet, seed: Int, races: Int) -> List<PlanTotals> {
+// Returns each plan's tallies over races 1 to `races`.
+pub fn run(meet: Meet, seed: Int, races: Int) -> List<PlanTally> {
   require races >= 0
   claim result.size == meet.plans.size
   claim every at, plan in result {
@@ -84,34 +83,34 @@ pub fn run(meet: Meet, seed: Int, races: Int) -> List<PlanTotals> {
     }
   }
 
-  var totals = meet.plans.map(plan => PlanTotals(meet, plan))
+  var tallies = meet.plans.map(plan => PlanTally(meet, plan))
   for done in 0..races by batch_size {
-    invariant is_tallied(totals, meet, seed, done)
+    invariant is_tallied(tallies, meet, seed, done)
 
     batch = parallel.filled_by(
       min(batch_size, races - done),
       at => results.run_plans(meet, seed, done + at + 1),
     )
     for nth, day in batch {
-      invariant is_tallied(totals, meet, seed, done + nth)
+      invariant is_tallied(tallies, meet, seed, done + nth)
 
       for plan, race in day {
-        invariant totals.size == meet.plans.size
-        invariant every at, tally in totals {
+        invariant tallies.size == meet.plans.size
+        invariant every at, tally in tallies {
           tally.covers(meet, seed, at, done + nth + Int(at < plan))
         }
 
-        totals[plan].add(race, meet.our_team)
+        tallies[plan].add(race, meet.our_team)
       }
     }
   }
 
-  totals
+  tallies
 }
 
-pub fn PlanTotals.has_score(self) -> Bool { not @standings.is_empty() }
+pub fn PlanTally.has_score(self) -> Bool { not @standings.is_empty() }
 
-pub fn PlanTotals.total_score(self) -> Int { @standings.sum(standing => standing.score) }
+pub fn PlanTally.total_score(self) -> Int { @standings.sum(standing => standing.score) }
 
 // How a plan's score differs from another's on the same days. Negative is better. It's beyond
 // chance if the mean is more than two standard errors from zero, which it never is after a single

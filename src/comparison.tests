@@ -3,29 +3,29 @@ import ./drafts { pack, small_meet, small_meet_packing }
 import ./helpers { invitational }
 import ./meet_file
 
-test "the totals are those of the races that the race command shows, across batches" {
+test "the tallies are those of the races that the race command shows, across batches" {
   entered = small_meet.read()
   races = batch_size + 2
   singly = List.filled_by(races, at => results.run_plans(entered, 7, at + 1)[1])
-  totals = run(entered, 7, races)[1]
-  expect totals.standings == singly.filter_map(race => race.standings[1])
+  tally = run(entered, 7, races)[1]
+  expect tally.standings == singly.filter_map(race => race.standings[1])
 
-  cleo = totals.runners[2]
+  cleo = tally.runners[2]
   traces = singly.map(race => race.outcome.traces[5])
-  expect cleo.times.last() == traces.sum(trace => trace.finish_time())
-  expect cleo.low_at == traces.filter_map(trace => trace.low_at)
+  expect cleo.time_sums.last() == traces.sum(trace => trace.finish_time())
+  expect cleo.low_positions == traces.filter_map(trace => trace.low_at)
 }
 
-test "the totals say how often a runner ran out, and where" {
+test "the tallies say how often a runner ran out, and where" {
   entered = small_meet_packing([pack("2 km", pacer: "Ada")]).read()
   empties = List
     .filled_by(5, at => results.run_plans(entered, 7, at + 1)[1])
     .filter_map(race => race.outcome.traces[5].empty_at)
   expect not empties.is_empty()
-  expect run(entered, 7, 5)[1].runners[2].empty_at == empties
+  expect run(entered, 7, 5)[1].runners[2].ran_out_positions == empties
 }
 
-test "a plan's totals in the example don't depend on which plans come before it" {
+test "a plan's tallies in the example don't depend on which plans come before it" {
   entered = meet_file.read(invitational)
   alone = entered.plans.map(plan => run(Meet { ..entered, plans: [plan] }, 5, 2)[0])
   expect run(entered, 5, 2) == alone
@@ -33,8 +33,8 @@ test "a plan's totals in the example don't depend on which plans come before it"
 }
 
 test "an incomplete team has no standings, but its runners have times" {
-  totals = run(small_meet.with_scorers(4).read(), 1, 3)[0]
-  expect totals.standings.is_empty() and totals.runners.all(runner => runner.times[0] > 0)
+  tally = run(small_meet.with_scorers(4).read(), 1, 3)[0]
+  expect tally.standings.is_empty() and tally.runners.all(runner => runner.time_sums[0] > 0)
 }
 
 fn scoring(scores: [Int]) -> List<Standing> { scores.map(score => Standing { score, place: 1 }) }

@@ -2,7 +2,7 @@
 
 import unicode
 import ./chart
-import ./comparison { PlanTotals }
+import ./comparison { PlanTally }
 import ./figures { average, middle_range, percent }
 import ./meet { Meet }
 import ./packs { Plan }
@@ -39,24 +39,24 @@ fn fitness_table(meet: Meet) -> Text {
 }
 
 // The scores that the middle eight races in ten fall between.
-fn usual_range(plan: PlanTotals) -> Text {
+fn usual_range(plan: PlanTally) -> Text {
   (lowest, highest) = middle_range(plan.standings.map(standing => standing.score))
   "{lowest}-{highest}"
 }
 
 // Each plan is set against the first that has a score.
-fn score_table(meet: Meet, totals: [PlanTotals], races: Int) -> Text {
-  first = totals.find_where(plan => plan.has_score()) else panic("some plan has a score")
+fn score_table(meet: Meet, tallies: [PlanTally], races: Int) -> Text {
+  first = tallies.find_where(plan => plan.has_score()) else panic("some plan has a score")
   var rows: List<List<Text>> = [
     ["Plan", "Score", "Usually", "Place", "Wins", "Against {meet.plans[first].name}"],
   ]
-  for at, plan in totals {
+  for at, plan in tallies {
     if not plan.has_score() {
       rows.push([meet.plans[at].name, "-", "-", "-", "-", "incomplete"])
       continue
     }
 
-    change = comparison.difference(plan.standings, totals[first].standings)
+    change = comparison.difference(plan.standings, tallies[first].standings)
     rows.push([
       meet.plans[at].name,
       average(plan.total_score(), races),
@@ -78,8 +78,8 @@ fn score_table(meet: Meet, totals: [PlanTotals], races: Int) -> Text {
 const least_races = 30
 
 // It has a score, and leads every other plan that has one by more than chance.
-spec fn is_clear_winner(totals: [PlanTotals], best: Int) -> Bool {
-  totals.get(best) is some(winner) and winner.has_score() and every at, other in totals {
+spec fn is_clear_winner(tallies: [PlanTally], best: Int) -> Bool {
+  tallies.get(best) is some(winner) and winner.has_score() and every at, other in tallies {
     if at != best and other.has_score() {
       winner.standings.size == other.standings.size
         and winner.standings.sum(standing => standing.score)
@@ -92,21 +92,21 @@ spec fn is_clear_winner(totals: [PlanTotals], best: Int) -> Bool {
 }
 
 // Sets the plan with the lowest average score against each of the others, from the lowest up.
-fn verdict(meet: Meet, totals: [PlanTotals], races: Int) -> Text {
+fn verdict(meet: Meet, tallies: [PlanTally], races: Int) -> Text {
   // Either it says that plans are too close to call, or it names one that leads every other.
-  claim if races >= 30 and totals.count(plan => plan.has_score()) > 1 {
-    result.ends_with(" too close to call from these races.\n") or any best in 0..totals.size {
-      is_clear_winner(totals, best)
+  claim if races >= 30 and tallies.count(plan => plan.has_score()) > 1 {
+    result.ends_with(" too close to call from these races.\n") or any best in 0..tallies.size {
+      is_clear_winner(tallies, best)
         and meet.plans.get(best) is some(plan)
         and result.starts_with(plan.name)
     }
   }
 
-  if totals.size == 1 { return "Add a second plan to compare with this one.\n" }
+  if tallies.size == 1 { return "Add a second plan to compare with this one.\n" }
   ranked = List
-    .filled_by(totals.size, at => at)
-    .filter(at => totals[at].has_score())
-    .sorted_by(at => totals[at].total_score())
+    .filled_by(tallies.size, at => at)
+    .filter(at => tallies[at].has_score())
+    .sorted_by(at => tallies[at].total_score())
   [best, next, ..] = ranked
     else return "Only {meet.plans[ranked[0]].name} has a team score, since every other plan rests too many.\n"
   if races < least_races {
@@ -115,7 +115,7 @@ fn verdict(meet: Meet, totals: [PlanTotals], races: Int) -> Text {
 
   (best_name, next_name) = (meet.plans[best].name, meet.plans[next].name)
   close = ranked[1..].first_where(at => {
-    not comparison.difference(totals[best].standings, totals[at].standings).is_beyond_chance
+    not comparison.difference(tallies[best].standings, tallies[at].standings).is_beyond_chance
   })
 
   if close == next {
@@ -126,13 +126,13 @@ fn verdict(meet: Meet, totals: [PlanTotals], races: Int) -> Text {
     return "{best_name} scores lowest, but it and {meet.plans[later].name} are too close to call from these races.\n"
   }
 
-  prove every at, plan in totals {
+  prove every at, plan in tallies {
     if at != best and plan.has_score() { ranked[1..].has(at) }
   }
 
-  prove every at in ranked { totals[best].total_score() <= totals[at].total_score() }
-  prove is_clear_winner(totals, best)
-  lead = comparison.difference(totals[next].standings, totals[best].standings).mean
+  prove every at in ranked { tallies[best].total_score() <= tallies[at].total_score() }
+  prove is_clear_winner(tallies, best)
+  lead = comparison.difference(tallies[next].standings, tallies[best].standings).mean
   "{best_name} scores best, {lead.to_fixed(2)} points lower than {next_name} on average.\n"
 }
 
@@ -145,17 +145,17 @@ fn why_no_scores(meet: Meet) -> Text {
   "{team} needs {needed} to score, and every plan rests too many, so no plan has a team score.\n"
 }
 
-fn score_sections(meet: Meet, totals: [PlanTotals], races: Int) -> List<Text> {
+fn score_sections(meet: Meet, tallies: [PlanTally], races: Int) -> List<Text> {
   // Under 30 races, all that follows the table of two or more scores is that there are too few.
-  claim if races < 30 and totals.count(plan => not plan.standings.is_empty()) > 1 {
+  claim if races < 30 and tallies.count(plan => not plan.standings.is_empty()) > 1 {
     result.size == 2 and result[1] == "Too few races to name a best plan: run at least 30.\n"
   }
 
-  if not totals.any(plan => plan.has_score()) { return [why_no_scores(meet)] }
+  if not tallies.any(plan => plan.has_score()) { return [why_no_scores(meet)] }
 
   [
-    "Team scores (averages, and lower is better)\n" + score_table(meet, totals, races),
-    verdict(meet, totals, races),
+    "Team scores (averages, and lower is better)\n" + score_table(meet, tallies, races),
+    verdict(meet, tallies, races),
   ]
 }
 
@@ -165,11 +165,11 @@ fn resting_line(meet: Meet, plan: Plan) -> Text {
 }
 
 pub fn compare(meet: Meet, seed: Int, races: Int) -> Text {
-  totals = comparison.run(meet, seed, races)
+  tallies = comparison.run(meet, seed, races)
   var sections: List<Text> = [heading(meet, seed, races), fitness_table(meet)]
-  sections.append(score_sections(meet, totals, races))
+  sections.append(score_sections(meet, tallies, races))
   sections.push(splits.legend)
-  for at, plan in totals {
+  for at, plan in tallies {
     sections.push(
       "Target splits: {meet.plans[at].name}\n"
         + splits.table_for(meet, plan, races)
@@ -177,6 +177,6 @@ pub fn compare(meet: Meet, seed: Int, races: Int) -> Text {
     )
   }
 
-  sections.push(chart.draw(meet, totals, races))
+  sections.push(chart.draw(meet, tallies, races))
   sections.join("\n")
 }

@@ -4,12 +4,12 @@ import ./drafts {
 }
 import ./standings { Standing }
 
-fn scoring(scores: [Int]) -> PlanTotals {
-  PlanTotals { standings: scores.map(score => Standing { score, place: 1 }), runners: [] }
+fn scoring(scores: [Int]) -> PlanTally {
+  PlanTally { standings: scores.map(score => Standing { score, place: 1 }), runners: [] }
 }
 
 // Thirty races, with each of two scores in half of them.
-fn thirty(first: Int, second: Int) -> PlanTotals {
+fn thirty(first: Int, second: Int) -> PlanTally {
   scoring(List.filled(15, first) + List.filled(15, second))
 }
 
@@ -29,17 +29,17 @@ test "the verdict names the lower score, unless chance could explain it" {
 
 test "of three plans, each is set against the first, and the lead is over the runner-up" {
   entered = small_meet.with_plans([own_pace, plan("Other"), plan("Pack")]).read()
-  totals = [thirty(30, 60), thirty(20, 50), thirty(23, 53)]
-  expect score_table(entered, totals, 30).count("better in 100%, worse in 0%") == 2
-  expect verdict(entered, totals, 30)
+  tallies = [thirty(30, 60), thirty(20, 50), thirty(23, 53)]
+  expect score_table(entered, tallies, 30).count("better in 100%, worse in 0%") == 2
+  expect verdict(entered, tallies, 30)
     == "Other scores best, 3.00 points lower than Pack on average.\n"
 }
 
 test "a third plan that's steadily worse doesn't make a winner of two that are too close to call" {
-  totals = [thirty(30, 60), thirty(27, 66), thirty(31, 61)]
-  expect verdict(resting([[], []]), totals[..2], 30)
+  tallies = [thirty(30, 60), thirty(27, 66), thirty(31, 61)]
+  expect verdict(resting([[], []]), tallies[..2], 30)
     == "A and B score best, and are too close to call from these races.\n"
-  expect verdict(resting([[], [], []]), totals, 30)
+  expect verdict(resting([[], [], []]), tallies, 30)
     == "A scores lowest, but it and B are too close to call from these races.\n"
 }
 
@@ -139,11 +139,11 @@ test "a rested runner is left out of that plan's splits and chart, and is named 
   expect rest_splits.ends_with("\nResting: Bea") and not rest_chart.contains("Bea")
 }
 
-const no_score = PlanTotals { standings: [], runners: [] }
+const no_score = PlanTally { standings: [], runners: [] }
 
 test "a plan with no score isn't best, and the others are set against the first that has one" {
-  totals = [no_score, thirty(30, 60), no_score, thirty(28, 58)]
-  expect score_sections(resting([[3, 4], [3], [4, 5], []]), totals, 30) == [
+  tallies = [no_score, thirty(30, 60), no_score, thirty(28, 58)]
+  expect score_sections(resting([[3, 4], [3], [4, 5], []]), tallies, 30) == [
     """
       Team scores (averages, and lower is better)
       Plan  Score  Usually  Place  Wins  Against B
@@ -186,7 +186,7 @@ type Points = Int where 20 <= it <= 26
 type ScoredPlans = List<(Points, Points, Points)?> where 2 <= it.size <= 4
 
 // Whether the mean lead is over two standard errors. Both are squared, and scaled to whole numbers.
-fn leads_by_hand(plan: PlanTotals, other: PlanTotals) -> Bool {
+fn leads_by_hand(plan: PlanTally, other: PlanTally) -> Bool {
   leads = List.filled_by(30, race => other.standings[race].score - plan.standings[race].score)
   total = leads.sum()
   total > 0 and total * total * 30 * 29 > 4 * leads.sum(lead => (30 * lead - total).pow(2))
@@ -195,7 +195,7 @@ fn leads_by_hand(plan: PlanTotals, other: PlanTotals) -> Bool {
 test "a plan is called best just when it leads every other, or else the first that's close is named" (
   plans: ScoredPlans,
 ) {
-  totals = plans.map(plan => {
+  tallies = plans.map(plan => {
     (first, second, third) = plan else return no_score
     scoring(List.filled_by(30, race => [first, second, third][race % 3]))
   })
@@ -204,10 +204,10 @@ test "a plan is called best just when it leads every other, or else the first th
   ranked = List
     .filled_by(plans.size, at => at)
     .filter(at => plans[at] is not none)
-    .sorted_by(at => (totals[at].total_score(), at))
+    .sorted_by(at => (tallies[at].total_score(), at))
   [lowest, runner_up, ..] = ranked else return
-  (name, line) = (entered.plans[lowest].name, verdict(entered, totals, 30))
-  close = ranked[1..].first_where(at => not leads_by_hand(totals[lowest], totals[at]))
+  (name, line) = (entered.plans[lowest].name, verdict(entered, tallies, 30))
+  close = ranked[1..].first_where(at => not leads_by_hand(tallies[lowest], tallies[at]))
   expect line.starts_with(match close {
     none => "{name} scores best, "
     some(at) if at == runner_up =>

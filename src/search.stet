@@ -25,7 +25,7 @@ fn try_packs(meet: Meet, packs: [Candidate], seed: Int, races: Int) -> Showing {
     comparison.run(Meet { ..meet, plans: [candidates.plan_of(meet, "", packs)] }, seed, races)[0]
   Showing {
     standings: totals.standings,
-    days_empty: totals.runners.map(runner => runner.empty_at.size),
+    days_empty: totals.runners.map(runner => runner.ran_out_positions.size),
   }
 }
 

@@ -2,7 +2,7 @@
 
 import unicode
 import ./body { low_percent }
-import ./comparison { PlanTotals, RunnerTotals }
+import ./comparison { PlanTally, RunnerTally }
 import ./figures { average, middle_range, percent }
 import ./meet { Meet }
 import ./pacing { final_sprint }
@@ -27,23 +27,23 @@ fn where_and_how_often(positions: [Int], races: Int, unit: Unit) -> Text {
   }
 }
 
-fn row_for(meet: Meet, runner: RunnerTotals, races: Int) -> List<Text> {
+fn row_for(meet: Meet, runner: RunnerTally, races: Int) -> List<Text> {
   var row: List<Text> = [meet.runners[runner.id].name]
   for split in meet.splits {
     mark = meet.reading_at(split.millimeters)
-    reserve = percent(runner.reserves[mark], 1000 * races)
-    row.push("{units.clock(runner.times[mark] / races)} {reserve.pad_start(4)}")
+    reserve = percent(runner.reserve_sums[mark], 1000 * races)
+    row.push("{units.clock(runner.time_sums[mark] / races)} {reserve.pad_start(4)}")
   }
 
   row + [
-    units.clock(runner.times[meet.reading_at(meet.setup.course.length)] / races),
-    average(runner.finishes, races),
-    where_and_how_often(runner.low_at, races, meet.unit),
-    where_and_how_often(runner.empty_at, races, meet.unit),
+    units.clock(runner.time_sums[meet.reading_at(meet.setup.course.length)] / races),
+    average(runner.place_sum, races),
+    where_and_how_often(runner.low_positions, races, meet.unit),
+    where_and_how_often(runner.ran_out_positions, races, meet.unit),
   ]
 }
 
-pub fn table_for(meet: Meet, plan: PlanTotals, races: Int) -> Text {
+pub fn table_for(meet: Meet, plan: PlanTally, races: Int) -> Text {
   var header: List<Text> = ["Runner"], alignments: List<unicode.Align> = [:left]
   header.append(meet.splits.map(split => split.written))
   header.append(["Finish", "Overall", "Reserve low at", "Runs out at"])

@@ -4,13 +4,15 @@ import ./results
 
 test "a row has a runner's averages, and says how often if it isn't always" {
   entered = small_meet.read()
-  cleo = RunnerTotals {
+  cleo = RunnerTally {
     id: 5,
-    times: entered.setup.marks.map(mark => 4 * if mark == units.mile { 400_000 } else { 505_000 }),
-    reserves: entered.setup.marks.map(mark => if mark == units.mile { 4 * 250 } else { 0 }),
-    finishes: 26,
-    low_at: List.filled(4, units.mile),
-    empty_at: [1_900_000],
+    time_sums: entered.setup.marks.map(
+      mark => 4 * if mark == units.mile { 400_000 } else { 505_000 }
+    ),
+    reserve_sums: entered.setup.marks.map(mark => if mark == units.mile { 4 * 250 } else { 0 }),
+    place_sum: 26,
+    low_positions: List.filled(4, units.mile),
+    ran_out_positions: [1_900_000],
   }
 
   expect row_for(entered, cleo, 4)
