@@ -28,6 +28,8 @@ fn RunnerTally.add(edit self, trace: Trace, place: Int) {
   if trace.empty_at is some(position) { @ran_out_positions.push(position) }
 }
 
+pub fn RunnerTally.days_run_out(self) -> Int { @ran_out_positions.size }
+
 // `standings` has the team's standing in each race, in order. It's empty if the team is incomplete.
 // `runners` has those of ours who start.
 pub data PlanTally { standings: List<Standing>, runners: List<RunnerTally> }
@@ -131,4 +133,9 @@ pub fn difference(plan: [Standing], other: [Standing]) -> Difference {
     better_days: changes.count(change => change < 0),
     worse_days: changes.count(change => change > 0),
   }
+}
+
+// Whether it scores lower than another plan on the same days, by more than chance.
+pub fn PlanTally.leads(self, other: PlanTally) -> Bool {
+  @total_score() < other.total_score() and difference(@standings, other.standings).is_beyond_chance
 }

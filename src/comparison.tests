@@ -1,6 +1,6 @@
 import random
 import ./drafts { pack, small_meet, small_meet_packing }
-import ./helpers { invitational }
+import ./helpers { invitational, tally_of }
 import ./meet_file
 
 test "the tallies are those of the races that the race command shows, across batches" {
@@ -37,23 +37,25 @@ test "an incomplete team has no standings, but its runners have times" {
   expect tally.standings.is_empty() and tally.runners.all(runner => runner.time_sums[0] > 0)
 }
 
-fn scoring(scores: [Int]) -> List<Standing> { scores.map(score => Standing { score, place: 1 }) }
+fn difference_of(scores: [Int], others: [Int]) -> Difference {
+  difference(tally_of(scores).standings, tally_of(others).standings)
+}
 
 test "plans are compared day by day, so a steady gain shows through days that vary widely" {
-  steady = difference(scoring([29, 58, 89]), scoring([30, 60, 90]))
+  steady = difference_of([29, 58, 89], [30, 60, 90])
   expect (steady.better_days, steady.worse_days) == (3, 0) and steady.is_beyond_chance
-  mixed = difference(scoring([27, 61]), scoring([30, 60]))
+  mixed = difference_of([27, 61], [30, 60])
   expect mixed == Difference { mean: -1.0, is_beyond_chance: false, better_days: 1, worse_days: 1 }
 }
 
 test "leads of 2 and 6 are right on the margin for chance, and 3 and 7 are beyond it" {
-  expect not difference(scoring([20, 30]), scoring([22, 36])).is_beyond_chance
-  expect difference(scoring([20, 30]), scoring([23, 37])).is_beyond_chance
+  expect not difference_of([20, 30], [22, 36]).is_beyond_chance
+  expect difference_of([20, 30], [23, 37]).is_beyond_chance
 }
 
 test "one race, or no difference at all, settles nothing" {
-  expect not difference(scoring([15]), scoring([50])).is_beyond_chance
-  expect not difference(scoring([30, 40]), scoring([30, 40])).is_beyond_chance
+  expect not difference_of([15], [50]).is_beyond_chance
+  expect not difference_of([30, 40], [30, 40]).is_beyond_chance
 }
 
 // These add up to 20 and their squares to 110, so the mean is 2/3 and its standard error is 1/3.
@@ -64,6 +66,13 @@ test "a lead of exactly two standard errors isn't beyond chance, in any order of
   leads.grow_to(30, 0)
   var rng = random.new(seed)
   rng.shuffle(edit leads)
-  level = scoring(List.filled(30, 50))
-  expect not difference(scoring(leads.map(lead => 50 - lead)), level).is_beyond_chance
+  expect not difference_of(leads.map(lead => 50 - lead), List.filled(30, 50)).is_beyond_chance
+}
+
+test "to lead another, a plan has to be better, and by more than chance" {
+  other = tally_of([30, 60, 90])
+  expect tally_of([29, 58, 89]).leads(other)
+  expect not tally_of([31, 62, 91]).leads(other)
+  expect not tally_of([25, 62, 90]).leads(other)
+  expect not other.leads(other)
 }

@@ -1,4 +1,6 @@
+import ./comparison { PlanTally }
 import ./course { Compass, Point, Wind }
+import ./standings { Standing }
 import ./traffic { Narrow }
 import ./units { Length, WindSpeed }
 
@@ -21,4 +23,9 @@ pub fn wind_from(from: Compass, meters_a_second: Int) -> Wind {
 
 pub fn narrow(from: Int, to: Int, abreast: Int) -> Narrow {
   Narrow { from: meters(from), to: meters(to), abreast }
+}
+
+// The tally of a plan that had these scores, one in each race.
+pub fn tally_of(scores: [Int]) -> PlanTally {
+  PlanTally { standings: scores.map(score => Standing { score, place: 1 }), runners: [] }
 }

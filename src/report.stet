@@ -114,9 +114,7 @@ fn verdict(meet: Meet, tallies: [PlanTally], races: Int) -> Text {
   }
 
   (best_name, next_name) = (meet.plans[best].name, meet.plans[next].name)
-  close = ranked[1..].first_where(at => {
-    not comparison.difference(tallies[best].standings, tallies[at].standings).is_beyond_chance
-  })
+  close = ranked[1..].first_where(at => not tallies[best].leads(tallies[at]))
 
   if close == next {
     return "{best_name} and {next_name} score best, and are too close to call from these races.\n"

@@ -2,20 +2,16 @@ import ./drafts {
   MeetDraft, VariationDraft, anonymous, flat_course, north_wind, own_pace, pack, plan, scored_by,
   small_meet, small_meet_packing, team,
 }
-import ./standings { Standing }
-
-fn scoring(scores: [Int]) -> PlanTally {
-  PlanTally { standings: scores.map(score => Standing { score, place: 1 }), runners: [] }
-}
+import ./helpers { tally_of }
 
 // Thirty races, with each of two scores in half of them.
 fn thirty(first: Int, second: Int) -> PlanTally {
-  scoring(List.filled(15, first) + List.filled(15, second))
+  tally_of(List.filled(15, first) + List.filled(15, second))
 }
 
 test "the usual range leaves out the best and worst tenth" {
-  expect usual_range(scoring([99, 20, 21, 22, 23, 24, 25, 26, 27, 15])) == "20-27"
-  expect usual_range(scoring([40])) == "40-40"
+  expect usual_range(tally_of([99, 20, 21, 22, 23, 24, 25, 26, 27, 15])) == "20-27"
+  expect usual_range(tally_of([40])) == "40-40"
 }
 
 test "the verdict names the lower score, unless chance could explain it" {
@@ -23,7 +19,7 @@ test "the verdict names the lower score, unless chance could explain it" {
   expect verdict(entered, [thirty(30, 60), thirty(28, 58)], 30)
     == "Pack scores best, 2.00 points lower than Own pace on average.\n"
   expect verdict(entered, [thirty(30, 60), thirty(25, 64)], 30).contains("too close to call")
-  expect verdict(entered, [scoring([30, 60])], 2).starts_with("Add a second plan")
+  expect verdict(entered, [tally_of([30, 60])], 2).starts_with("Add a second plan")
   expect verdict(entered, [thirty(30, 60)], 30).starts_with("Add a second plan")
 }
 
@@ -197,7 +193,7 @@ test "a plan is called best just when it leads every other, or else the first th
 ) {
   tallies = plans.map(plan => {
     (first, second, third) = plan else return no_score
-    scoring(List.filled_by(30, race => [first, second, third][race % 3]))
+    tally_of(List.filled_by(30, race => [first, second, third][race % 3]))
   })
 
   entered = resting([[], [], [], []])

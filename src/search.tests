@@ -1,7 +1,9 @@
 import random
+import ./comparison { RunnerTally }
 import ./days
 import ./drafts { MeetDraft, PackDraft, plan, short_meet, small_meet }
 import ./results
+import ./standings { Standing }
 
 expect next_seed(1) == 2 and next_seed(-1) == 0 and next_seed(Int.max_value()) == 0
 
@@ -17,29 +19,30 @@ test "no day of the search is among the first 2,000 of the report" {
   }
 }
 
-fn running_out(days_empty: [Int]) -> Showing { Showing { standings: [], days_empty } }
+// Each runner ran out on this many days.
+fn running_out(days: [Size]) -> PlanTally {
+  PlanTally {
+    standings: [],
+    runners: List.filled_by(days.size, id => {
+      RunnerTally {
+        id,
+        time_sums: [],
+        reserve_sums: [],
+        ran_out_positions: List.filled(days[id], 0),
+      }
+    }),
+  }
+}
 
 test "a runner may run out on as many more days as the risk allows, and no more" {
   (risk, races, allowed) = each((10, 20, 2), (10, 100, 10), (14, 20, 2), (15, 20, 3), (0, 100, 0))
   unpacked = running_out([9, 5])
-  expect running_out([9 + allowed, 5 + allowed]).is_safe(unpacked, risk, races)
-  expect not running_out([9 + allowed + 1, 0]).is_safe(unpacked, risk, races)
-  expect not running_out([0, 5 + allowed + 1]).is_safe(unpacked, risk, races)
+  expect is_safe(running_out([9 + allowed, 5 + allowed]), unpacked, risk, races)
+  expect not is_safe(running_out([9 + allowed + 1, 0]), unpacked, risk, races)
+  expect not is_safe(running_out([0, 5 + allowed + 1]), unpacked, risk, races)
 }
 
-expect running_out([20]).is_safe(running_out([0]), 100, 20)
-
-fn scoring(scores: [Int]) -> Showing {
-  Showing { standings: scores.map(score => Standing { score, place: 1 }), days_empty: [] }
-}
-
-test "a pack has to be better, and by more than chance" {
-  so_far = scoring([30, 60, 90])
-  expect scoring([29, 58, 89]).beats(so_far)
-  expect not scoring([31, 62, 91]).beats(so_far)
-  expect not scoring([25, 62, 90]).beats(so_far)
-  expect not so_far.beats(so_far)
-}
+expect is_safe(running_out([20]), running_out([0]), 100, 20)
 
 test "a team with one counting runner gets no packs" {
   expect choose_packs(short_meet([228, 232], scorers: 1).read(), 1, 100).is_empty()
