@@ -29,3 +29,10 @@ pub fn narrow(from: Int, to: Int, abreast: Int) -> Narrow {
 pub fn tally_of(scores: [Int]) -> PlanTally {
   PlanTally { standings: scores.map(score => Standing { score, place: 1 }), runners: [] }
 }
+
+// Thirty races, with each of two scores in half of them.
+pub fn thirty(first: Int, second: Int) -> PlanTally {
+  tally_of(List.filled(15, first) + List.filled(15, second))
+}
+
+pub const no_score = tally_of([])

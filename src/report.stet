@@ -8,6 +8,7 @@ import ./meet { Meet }
 import ./packs { Plan }
 import ./splits
 import ./units { meter }
+import ./verdict
 
 fn heading(meet: Meet, seed: Int, races: Int) -> Text {
   wind = if meet.wind is some(blowing) {
@@ -74,66 +75,6 @@ fn score_table(meet: Meet, tallies: [PlanTally], races: Int) -> Text {
   unicode.format_table(rows, [:left, :right, :right, :right, :right])
 }
 
-// A handful of days can agree by chance, and then the margin for chance is itself too small.
-const least_races = 30
-
-// It has a score, and leads every other plan that has one by more than chance.
-spec fn is_clear_winner(tallies: [PlanTally], best: Int) -> Bool {
-  tallies.get(best) is some(winner) and winner.has_score() and every at, other in tallies {
-    if at != best and other.has_score() {
-      winner.standings.size == other.standings.size
-        and winner.standings.sum(standing => standing.score)
-          <= other.standings.sum(standing => standing.score)
-        and if comparison.difference(winner.standings, other.standings) returns change {
-          change.is_beyond_chance
-        }
-    }
-  }
-}
-
-// Sets the plan with the lowest average score against each of the others, from the lowest up.
-fn verdict(meet: Meet, tallies: [PlanTally], races: Int) -> Text {
-  // Either it says that plans are too close to call, or it names one that leads every other.
-  claim if races >= 30 and tallies.count(plan => plan.has_score()) > 1 {
-    result.ends_with(" too close to call from these races.\n") or any best in 0..tallies.size {
-      is_clear_winner(tallies, best)
-        and meet.plans.get(best) is some(plan)
-        and result.starts_with(plan.name)
-    }
-  }
-
-  if tallies.size == 1 { return "Add a second plan to compare with this one.\n" }
-  ranked = List
-    .filled_by(tallies.size, at => at)
-    .filter(at => tallies[at].has_score())
-    .sorted_by(at => tallies[at].total_score())
-  [best, next, ..] = ranked
-    else return "Only {meet.plans[ranked[0]].name} has a team score, since every other plan rests too many.\n"
-  if races < least_races {
-    return "Too few races to name a best plan: run at least {least_races}.\n"
-  }
-
-  (best_name, next_name) = (meet.plans[best].name, meet.plans[next].name)
-  close = ranked[1..].first_where(at => not tallies[best].leads(tallies[at]))
-
-  if close == next {
-    return "{best_name} and {next_name} score best, and are too close to call from these races.\n"
-  }
-
-  if close is some(later) {
-    return "{best_name} scores lowest, but it and {meet.plans[later].name} are too close to call from these races.\n"
-  }
-
-  prove every at, plan in tallies {
-    if at != best and plan.has_score() { ranked[1..].has(at) }
-  }
-
-  prove every at in ranked { tallies[best].total_score() <= tallies[at].total_score() }
-  prove is_clear_winner(tallies, best)
-  lead = comparison.difference(tallies[next].standings, tallies[best].standings).mean
-  "{best_name} scores best, {lead.to_fixed(2)} points lower than {next_name} on average.\n"
-}
-
 fn why_no_scores(meet: Meet) -> Text {
   (team, entered, needed) = (meet.teams[meet.our_team], meet.our_runners().size, meet.rules.scorers)
   if entered < needed {
@@ -153,7 +94,7 @@ fn score_sections(meet: Meet, tallies: [PlanTally], races: Int) -> List<Text> {
 
   [
     "Team scores (averages, and lower is better)\n" + score_table(meet, tallies, races),
-    verdict(meet, tallies, races),
+    verdict.line(meet, tallies, races),
   ]
 }
 

@@ -2,41 +2,19 @@ import ./drafts {
   MeetDraft, VariationDraft, anonymous, flat_course, north_wind, own_pace, pack, plan, scored_by,
   small_meet, small_meet_packing, team,
 }
-import ./helpers { tally_of }
-
-// Thirty races, with each of two scores in half of them.
-fn thirty(first: Int, second: Int) -> PlanTally {
-  tally_of(List.filled(15, first) + List.filled(15, second))
-}
+import ./helpers { no_score, tally_of, thirty }
 
 test "the usual range leaves out the best and worst tenth" {
   expect usual_range(tally_of([99, 20, 21, 22, 23, 24, 25, 26, 27, 15])) == "20-27"
   expect usual_range(tally_of([40])) == "40-40"
 }
 
-test "the verdict names the lower score, unless chance could explain it" {
-  entered = small_meet.read()
-  expect verdict(entered, [thirty(30, 60), thirty(28, 58)], 30)
-    == "Pack scores best, 2.00 points lower than Own pace on average.\n"
-  expect verdict(entered, [thirty(30, 60), thirty(25, 64)], 30).contains("too close to call")
-  expect verdict(entered, [tally_of([30, 60])], 2).starts_with("Add a second plan")
-  expect verdict(entered, [thirty(30, 60)], 30).starts_with("Add a second plan")
-}
-
 test "of three plans, each is set against the first, and the lead is over the runner-up" {
   entered = small_meet.with_plans([own_pace, plan("Other"), plan("Pack")]).read()
   tallies = [thirty(30, 60), thirty(20, 50), thirty(23, 53)]
   expect score_table(entered, tallies, 30).count("better in 100%, worse in 0%") == 2
-  expect verdict(entered, tallies, 30)
+  expect verdict.line(entered, tallies, 30)
     == "Other scores best, 3.00 points lower than Pack on average.\n"
-}
-
-test "a third plan that's steadily worse doesn't make a winner of two that are too close to call" {
-  tallies = [thirty(30, 60), thirty(27, 66), thirty(31, 61)]
-  expect verdict(resting([[], []]), tallies[..2], 30)
-    == "A and B score best, and are too close to call from these races.\n"
-  expect verdict(resting([[], [], []]), tallies, 30)
-    == "A scores lowest, but it and B are too close to call from these races.\n"
 }
 
 type Handful = Int where 1 <= it < 30
@@ -116,7 +94,7 @@ test "a course that's shorter than one step gives a report" {
 }
 
 // The small meet, with plans called A, B and so on that rest these runners. Ours are 3, 4 and 5.
-fn resting(plans: [[Int]]) -> Meet {
+fn with_plans_resting(plans: [[Int]]) -> Meet {
   Meet {
     ..small_meet.read(),
     plans: List.filled_by(plans.size, at => Plan { name: "ABCD"[at..at + 1], rests: plans[at] }),
@@ -124,7 +102,7 @@ fn resting(plans: [[Int]]) -> Meet {
 }
 
 test "a rested runner is left out of that plan's splits and chart, and is named under its splits" {
-  text = compare(resting([[], [4]]), 1, 2)
+  text = compare(with_plans_resting([[], [4]]), 1, 2)
   sections = text.split_text("\n\n").list()
   [.., all_splits, rest_splits, _, all_chart, rest_chart] = sections else panic("it has those")
   expect sections[0].contains("7 runners") and sections[1].contains("Bea")
@@ -135,11 +113,9 @@ test "a rested runner is left out of that plan's splits and chart, and is named 
   expect rest_splits.ends_with("\nResting: Bea") and not rest_chart.contains("Bea")
 }
 
-const no_score = PlanTally { standings: [], runners: [] }
-
 test "a plan with no score isn't best, and the others are set against the first that has one" {
   tallies = [no_score, thirty(30, 60), no_score, thirty(28, 58)]
-  expect score_sections(resting([[3, 4], [3], [4, 5], []]), tallies, 30) == [
+  expect score_sections(with_plans_resting([[3, 4], [3], [4, 5], []]), tallies, 30) == [
     """
       Team scores (averages, and lower is better)
       Plan  Score  Usually  Place  Wins  Against B
@@ -160,7 +136,7 @@ test "whoever the plans rest, just those that start enough have a score, and all
   plans: RestingPlans,
 ) {
   rests = plans.map(bits => [3, 4, 5].filter(id => ((bits >> (id - 3)) & 1) == 1))
-  entered = resting(rests.map(ids => ids[..]))
+  entered = with_plans_resting(rests.map(ids => ids[..]))
   lines = compare(entered, 1, 2).lines()
   expect lines.count(line => line.starts_with("Target splits: ")) == plans.size
 
@@ -175,39 +151,4 @@ test "whoever the plans rest, just those that start enough have a score, and all
     expect lines.any(line => line.starts_with("{plan.name} ") and line.ends_with("incomplete"))
       == (plan.rests.size > 1 and not complete.is_empty())
   }
-}
-
-// A plan's scores over thirty races, as its three scores that take turns. None has no score.
-type Points = Int where 20 <= it <= 26
-type ScoredPlans = List<(Points, Points, Points)?> where 2 <= it.size <= 4
-
-// Whether the mean lead is over two standard errors. Both are squared, and scaled to whole numbers.
-fn leads_by_hand(plan: PlanTally, other: PlanTally) -> Bool {
-  leads = List.filled_by(30, race => other.standings[race].score - plan.standings[race].score)
-  total = leads.sum()
-  total > 0 and total * total * 30 * 29 > 4 * leads.sum(lead => (30 * lead - total).pow(2))
-}
-
-test "a plan is called best just when it leads every other, or else the first that's close is named" (
-  plans: ScoredPlans,
-) {
-  tallies = plans.map(plan => {
-    (first, second, third) = plan else return no_score
-    tally_of(List.filled_by(30, race => [first, second, third][race % 3]))
-  })
-
-  entered = resting([[], [], [], []])
-  ranked = List
-    .filled_by(plans.size, at => at)
-    .filter(at => plans[at] is not none)
-    .sorted_by(at => (tallies[at].total_score(), at))
-  [lowest, runner_up, ..] = ranked else return
-  (name, line) = (entered.plans[lowest].name, verdict(entered, tallies, 30))
-  close = ranked[1..].first_where(at => not leads_by_hand(tallies[lowest], tallies[at]))
-  expect line.starts_with(match close {
-    none => "{name} scores best, "
-    some(at) if at == runner_up =>
-      "{name} and {entered.plans[at].name} score best, and are too close"
-    some(at) => "{name} scores lowest, but it and {entered.plans[at].name} are too close"
-  })
 }
