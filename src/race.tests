@@ -1,29 +1,9 @@
-import ./course { Compass, Point, Wind }
+import ./course { Compass }
 import ./days { Variation }
 import ./ground { flat_cost }
-import ./helpers { millimeters, narrow, point, wind_from }
+import ./helpers { narrow, point, wind_from }
+import ./setups { Grade, Gust, flat, no_packs, profile_of, setup_for, usual_day, usual_race }
 import ./trials { Trial }
-
-fn setup_for(
-  profile: [Point],
-  usual: [Fitness],
-  narrows: [Narrow] = [],
-  wind: Wind? = none,
-) -> Setup {
-  course = Course(profile, wind)
-  Setup { course, narrows, usual, marks: [course.length / 2, course.length] }
-}
-
-fn flat(length: Int) -> List<Point> { [point(0, 0, :n), point(length, 0)] }
-
-// A usual day, on which the first runner has the best of the start.
-fn usual_day(setup: Setup) -> Day {
-  Day { fitness: setup.usual, start_order: List.filled_by(setup.usual.size, id => id) }
-}
-
-const own_pace = Plan { name: "own pace" }
-
-fn usual_race(setup: Setup, plan: Plan = own_pace) -> Outcome { run(setup, plan, usual_day(setup)) }
 
 // Everyone in the race runs as one pack.
 fn together(setup: Setup, until: Int, pacer: Int? = none) -> Plan {
@@ -78,8 +58,8 @@ test "a bank that's shorter than her step still has to be climbed, wherever her 
 
 test "on a bad day she starts too fast, and on a good day too slowly" {
   setup = setup_for(flat(5000), [holding(4000)])
-  bad = run(setup, own_pace, Day { fitness: [holding(3880)], start_order: [0] }).traces[0]
-  good = run(setup, own_pace, Day { fitness: [holding(4120)], start_order: [0] }).traces[0]
+  bad = run(setup, no_packs, Day { fitness: [holding(3880)], start_order: [0] }).traces[0]
+  good = run(setup, no_packs, Day { fitness: [holding(4120)], start_order: [0] }).traces[0]
   expect 2 * bad.readings[0].time < bad.finish_time() and bad.readings[0].reserve_per_mille < 450
   expect 2 * good.readings[0].time > good.finish_time() and good.readings[0].reserve_per_mille > 550
 }
@@ -171,7 +151,7 @@ test "a member stops following once she has run out, or her pacer has reached th
 test "of two who finish in the same millisecond, the one who was ahead wins" {
   setup = setup_for(flat(1000), [holding(4000), holding(4000)])
   start_order: List<Int> = each([0, 1], [1, 0])
-  outcome = run(setup, own_pace, Day { fitness: setup.usual, start_order })
+  outcome = run(setup, no_packs, Day { fitness: setup.usual, start_order })
   expect outcome.traces[0] == outcome.traces[1] and outcome.finish_order == start_order
 }
 
@@ -199,22 +179,20 @@ test "a pack doesn't jam itself in a narrow stretch" {
 }
 
 type Pace = Int where 500 <= it <= 12_000
-type Rise = Int where -50 <= it <= 50
 type Spot = Int where 0 <= it < 200
 type Lanes = Int where 1 <= it <= 3
-type Gust = Int where 0 <= it <= 20
 
 data Entry { sustainable: Pace, reserve_meters: u8 }
 type Entries = List<Entry> where 1 <= it.size <= 12
-data Ground { rise: Rise, narrows: List<(Spot, Spot, Lanes)>, wind: (Compass, Gust)? }
+data Conditions { grade: Grade, narrows: List<(Spot, Spot, Lanes)>, wind: (Compass, Gust)? }
 
 fn Entry.fitness(self) -> Fitness {
   Fitness { sustainable: @sustainable, capacity: 100 + Int(@reserve_meters) * meter }
 }
 
-fn Ground.setup(self, entries: Entries) -> Setup {
+fn Conditions.setup(self, entries: Entries) -> Setup {
   setup_for(
-    [point(0, 0, :n), point(100, @rise, :se), point(200, 0)],
+    [point(0, 0, :n), point(100, @grade, :se), point(200, 0)],
     entries.map(entry => entry.fitness()),
     @narrows.map(((a, b, lanes)) => narrow(min(a, b), max(a, b) + 1, lanes)),
     @wind.map(((from, speed)) => wind_from(from, speed)),
@@ -281,12 +259,12 @@ fn check_race(setup: Setup, plan: Plan, day: Day) {
 }
 
 test "in any race everyone finishes in order of time, the empty slow down, and single file holds" (
-  ground: Ground,
+  conditions: Conditions,
   entries: Entries,
   pack_until: Spot,
   first_sets_pace: Bool,
 ) {
-  setup = ground.setup(entries)
+  setup = conditions.setup(entries)
   plan = together(setup, pack_until + 1, if first_sets_pace { 0 } else { none })
   check_race(setup, plan, usual_day(setup))
 }
@@ -309,47 +287,38 @@ type Packs = List<(Spot, u8?)> where it.size <= 3
 const wild_days = Variation { speed_percent: 10, reserve_percent: 30 }
 
 test "the same goes for good and bad days, and for several packs" (
-  ground: Ground,
+  conditions: Conditions,
   entries: Entries,
   packs: Packs,
   seed: Int,
 ) {
-  setup = ground.setup(entries)
+  setup = conditions.setup(entries)
   check_race(setup, dealt(setup, packs), days.draw(setup.usual, wild_days, seed, 1))
 }
 
 test "a course that's all single file finishes in the order that it started" (
-  rise: Rise,
+  grade: Grade,
   entries: Entries,
   packs: Packs,
   seed: Int,
 ) {
-  setup = Ground { rise, narrows: [(0, 199, 1)], wind: none }.setup(entries)
+  setup = Conditions { grade, narrows: [(0, 199, 1)], wind: none }.setup(entries)
   day = days.draw(setup.usual, wild_days, seed, 1)
   expect run(setup, dealt(setup, packs), day).finish_order == day.start_order
 }
 
-type Run = Int where 1 <= it <= 12_000
-
-// A profile whose sections are about as long as a step, or much shorter.
-fn rough(sections: [(Run, Rise)]) -> List<Point> {
-  var profile: List<Point> = [point(0, 0)], at = 0, elevation = 0
-  for (run, grade) in sections {
-    at += run
-    elevation += run * grade / 100
-    profile.push(Point { at: millimeters(at), elevation: millimeters(elevation) })
-  }
-
-  profile
-}
+// In millimeters. That's about as long as a step, or much shorter.
+type ShortLeg = Int where 1 <= it <= 12_000
 
 test "the same rules hold on rough ground" (
-  first: (Run, Rise),
-  rest: List<(Run, Rise)>,
+  first: (ShortLeg, Grade),
+  rest: List<(ShortLeg, Grade)>,
   entries: Entries,
   first_sets_pace: Bool,
 ) {
-  setup = setup_for(rough([first] + rest + [(12_000, 0)]), entries.map(entry => entry.fitness()))
+  legs = [first] + rest + [(12_000, 0)]
+  profile = profile_of(legs.map(((length, grade)) => (length, grade, none)))
+  setup = setup_for(profile, entries.map(entry => entry.fitness()))
   check_race(setup, together(setup, 12, if first_sets_pace { 0 } else { none }), usual_day(setup))
 }
 
@@ -378,13 +347,13 @@ fn renumbered(pack: Pack, ids: [Int]) -> Pack {
 }
 
 test "a race with rests is the race that the others would have that day in a field of their own" (
-  ground: Ground,
+  conditions: Conditions,
   entries: Entries,
   resting: u16,
   packs: Packs,
   seed: Int,
 ) {
-  setup = ground.setup(entries)
+  setup = conditions.setup(entries)
   day = days.draw(setup.usual, wild_days, seed, 1)
   rests = usual_day(setup).start_order.filter(id => ((resting >> id) & 1) == 1)
   others = usual_day(setup).start_order.filter(id => not rests.has(id))
@@ -407,21 +376,11 @@ test "a race with rests is the race that the others would have that day in a fie
 
 type Believable = Int where trials.slowest <= it <= trials.fastest
 type Leg = Int where 1 <= it <= 3000  // in meters
-type Legs = List<(Leg, Rise, Compass)> where 1 <= it.size <= 6
-
-fn course_of(legs: Legs) -> List<Point> {
-  var profile = List<Point>(), at = 0, elevation = 0
-  for (length, grade, heading) in legs {
-    profile.push(Point { at: millimeters(at), elevation: millimeters(elevation), heading })
-    at += length * meter
-    elevation += length * meter * grade / 100
-  }
-
-  profile + [Point { at: millimeters(at), elevation: millimeters(elevation) }]
-}
+type Legs = List<(Leg, Grade, Compass)> where 1 <= it.size <= 6
 
 fn expect_to_last(legs: Legs, gust: Gust, fitness: Fitness) {
-  setup = setup_for(course_of(legs), [fitness], wind: wind_from(:n, gust))
+  profile = profile_of(legs.map(((length, grade, heading)) => (length * meter, grade, heading)))
+  setup = setup_for(profile, [fitness], wind: wind_from(:n, gust))
   expect usual_race(setup).traces[0].empty_at is none
 }
 

@@ -59,8 +59,8 @@ test "the slowest runner only chases the fastest if the coach accepts the risk" 
     == [Candidate { runners, pacer: 4, until: entered.splits[0] }]
 }
 
-// A slow search, written from the ticket's words. It reads each plan from a meet file, and runs one
-// race at a time. `first` and `pacer` are positions in the ranking.
+// A slow search, written from the rules in README.md and NOTES.md. It reads each plan from a meet
+// file, and runs one race at a time. `first` and `pacer` are positions in the ranking.
 data ModelPack { until: Int, size: Int, first: Int, pacer: Int }
 data ModelSearch { draft: MeetDraft, ranked: List<Int>, seed: Int, risk: Int }
 data ModelRaces { standings: List<Standing>, days_empty: Map<Int, Int> }
