@@ -21,17 +21,31 @@ fn lean_into(effort: Int, cost: Int, average_cost: Int) -> Int {
   effort + (effort * (cost - average_cost) / (4 * average_cost)).clamp(-effort / 10, effort / 10)
 }
 
-// Her own pace spends what's left of her reserve evenly, so that it runs out on the finish line.
-// While it's low she still eases off on easy ground, but doesn't push on hard ground.
-fn own_effort(runner: Body, sustainable: Int, course: Course) -> Int {
+// `even` spends what's left of her reserve evenly, so that it runs out on the finish line. `here`
+// is that effort once she has leaned into the ground that she's on.
+data OwnEffort { even: Int, here: Int }
+
+fn own_effort(runner: Body, sustainable: Int, course: Course) -> OwnEffort {
   section = course.section_at(runner.position)
   work = section.work_left(runner.position)
-  if work <= runner.reserve { return runner.top_effort() }
+  if work <= runner.reserve {
+    return OwnEffort { even: runner.top_effort(), here: runner.top_effort() }
+  }
 
-  even_effort = sustainable * work / (work - runner.reserve)
+  even = sustainable * work / (work - runner.reserve)
   average_cost = work * flat_cost / (course.length - runner.position)
-  effort = lean_into(even_effort, section.cost, average_cost)
-  if runner.is_low() { min(effort, even_effort) } else { effort }
+  OwnEffort { even, here: lean_into(even, section.cost, average_cost) }
+}
+
+// With a low reserve she still eases off on easy ground, but doesn't push on hard ground.
+//
+// A reserve that can't pay for the next millimeter counts as empty, and on a very steep climb even
+// spending can bring it to that. So she also keeps that much back until the final sprint.
+fn low_reserve_effort(own: OwnEffort, runner: Body, sustainable: Int, course: Course) -> Int {
+  without_pushing = min(own.here, own.even)
+  if course.length - runner.position <= final_sprint { return without_pushing }
+  kept_back = course.highest_cost.ceil_div(flat_cost)
+  min(without_pushing, sustainable + runner.reserve - kept_back)
 }
 
 // She makes use of any shelter that she has now, but doesn't count on having it later.
@@ -45,12 +59,11 @@ pub fn own_speed(runner: Body, usual_sustainable: Int, course: Course, is_shelte
   }
 
   sustainable = believed_sustainable(runner, usual_sustainable, course.length)
-  var effort = own_effort(runner, sustainable, course)
-
-  // A reserve that can't pay for the next millimeter counts as empty, and on a very steep climb
-  // even spending can bring it to that. So she keeps that much back until the final sprint.
-  if runner.is_low() and course.length - runner.position > final_sprint {
-    effort = min(effort, sustainable + runner.reserve - course.highest_cost.ceil_div(flat_cost))
+  own = own_effort(runner, sustainable, course)
+  effort = if runner.is_low() {
+    low_reserve_effort(own, runner, sustainable, course)
+  } else {
+    own.here
   }
 
   runner.speed_at(effort, course.ground, is_sheltered)
