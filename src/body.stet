@@ -5,8 +5,9 @@
 // reserve is a length: how far she can get ahead of her sustainable speed before she has to slow.
 
 import ./ground { Ground, Step, flat_cost }
+import ./units { meter }
 
-pub type Sustainable = Int where 100 <= it <= 20_000
+pub type Sustainable = Int where meter / 10 <= it <= 20 * meter
 pub type Capacity = Int where it >= 1
 pub data Fitness { sustainable: Sustainable, capacity: Capacity }
 

@@ -5,6 +5,7 @@ import ./body { low_percent }
 import ./comparison { PlanTally, RunnerTally }
 import ./course { Course }
 import ./meet { Meet }
+import ./race { full_reserve_per_mille }
 import ./traffic { Narrow }
 
 const bars: List<Text> = ["▁", "▂", "▃", "▄", "▅", "▆", "▇", "█"]
@@ -59,7 +60,7 @@ fn axis(meet: Meet) -> Text {
 }
 
 fn reserves(meet: Meet, runner: RunnerTally, races: Int) -> Text {
-  full = 1000 * races
+  full = full_reserve_per_mille * races
   column_ends(meet.setup.course)
     .map(end => runner.reserve_sums[meet.reading_at(end)])
     .map(reserve => if reserve * 100 <= full * low_percent { "·" } else { bar(reserve, full) })

@@ -10,22 +10,22 @@ import ./standings { Standing }
 // One runner's races under one plan.
 pub data RunnerTally {
   id: Int,
-  time_sums: List<Int>,     // one for each mark
-  reserve_sums: List<Int>,  // one for each mark
+  time_sums: List<Int>,     // one for each checkpoint
+  reserve_sums: List<Int>,  // one for each checkpoint
   place_sum: Int = 0,       // of her places in the whole field
   low_positions: List<Int> = [],
   ran_out_positions: List<Int> = [],
 }
 
 fn RunnerTally.add(edit self, trace: Trace, place: Int) {
-  for mark, reading in trace.readings {
-    @time_sums[mark] += reading.time
-    @reserve_sums[mark] += reading.reserve_per_mille
+  for checkpoint, reading in trace.readings {
+    @time_sums[checkpoint] += reading.time
+    @reserve_sums[checkpoint] += reading.reserve_per_mille
   }
 
   @place_sum += place
   if trace.low_at is some(position) { @low_positions.push(position) }
-  if trace.empty_at is some(position) { @ran_out_positions.push(position) }
+  if trace.ran_out_at is some(position) { @ran_out_positions.push(position) }
 }
 
 pub fn RunnerTally.days_run_out(self) -> Int { @ran_out_positions.size }
@@ -35,7 +35,7 @@ pub fn RunnerTally.days_run_out(self) -> Int { @ran_out_positions.size }
 pub data PlanTally { standings: List<Standing>, runners: List<RunnerTally> }
 
 fn PlanTally.new(meet: Meet, plan: Plan) -> PlanTally {
-  zeros = List.filled(meet.setup.marks.size, 0)
+  zeros = List.filled(meet.setup.checkpoints.size, 0)
   PlanTally {
     standings: [],
     runners: meet.our_starters(plan.rests)

@@ -18,11 +18,11 @@ test "the tallies are those of the races that the race command shows, across bat
 
 test "the tallies say how often a runner ran out, and where" {
   entered = small_meet_packing([pack("2 km", pacer: "Ada")]).read()
-  empties = List
+  run_outs = List
     .filled_by(5, at => results.run_plans(entered, 7, at + 1)[1])
-    .filter_map(race => race.outcome.traces[5].empty_at)
-  expect not empties.is_empty()
-  expect run(entered, 7, 5)[1].runners[2].ran_out_positions == empties
+    .filter_map(race => race.outcome.traces[5].ran_out_at)
+  expect not run_outs.is_empty()
+  expect run(entered, 7, 5)[1].runners[2].ran_out_positions == run_outs
 }
 
 test "a plan's tallies in the example don't depend on which plans come before it" {

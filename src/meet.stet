@@ -48,7 +48,7 @@ pub fn Meet.our_starters(self, rests: [Int]) -> List<Int> {
   @our_runners().filter(id => not rests.has(id))
 }
 
-// Which of a runner's readings is the one at this split or chart mark.
+// Which of a runner's readings is the one at this checkpoint.
 pub fn Meet.reading_at(self, position: Int) -> Int {
-  @setup.marks.find(position) else panic("a reading was asked for there")
+  @setup.checkpoints.find(position) else panic("a reading was asked for there")
 }

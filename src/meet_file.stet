@@ -12,10 +12,11 @@ import ./race { Setup }
 import ./units { Length, meter }
 
 // The report needs a reading at each split, and at the end of each column of its chart.
-fn marks_for(course: Course, splits: [Length]) -> List<Int> {
-  var marks = (splits.map(split => Int(split.millimeters)) + chart.column_ends(course)).sorted()
-  marks.dedup()
-  marks
+fn checkpoints_for(course: Course, splits: [Length]) -> List<Int> {
+  var checkpoints =
+    (splits.map(split => Int(split.millimeters)) + chart.column_ends(course)).sorted()
+  checkpoints.dedup()
+  checkpoints
 }
 
 // It fails with the first mistake that it meets, so the order of its steps is one that users see.
@@ -76,7 +77,12 @@ pub fn read(text: Str) -> Meet {
   splits = distances.read_splits(file.splits, file.unit, course)
 
   meet = Meet {
-    setup: Setup { course, narrows: file.course.narrows, usual, marks: marks_for(course, splits) },
+    setup: Setup {
+      course,
+      narrows: file.course.narrows,
+      usual,
+      checkpoints: checkpoints_for(course, splits),
+    },
     wind: file.wind,
     rules: file.scoring,
     variation: file.variation,

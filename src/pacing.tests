@@ -11,7 +11,7 @@ type Legs = List<(Leg, Grade, Compass)> where 1 <= it.size <= 6
 fn expect_to_last(legs: Legs, gust: Gust, fitness: Fitness) {
   profile = profile_of(legs.map(((length, grade, heading)) => (length * meter, grade, heading)))
   setup = setup_for(profile, [fitness], wind: wind_from(:n, gust))
-  expect usual_race(setup).traces[0].empty_at is none
+  expect usual_race(setup).traces[0].ran_out_at is none
 }
 
 test "alone at her own pace on a usual day, nobody with 10 m of reserve runs out on any course" (

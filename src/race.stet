@@ -10,18 +10,28 @@ import ./packs { Pack, Plan }
 import ./traffic { Narrow }
 import ./units { meter, second }
 
-// What's the same in every race. `marks` are where readings are taken, in order, and the last one
-// is the finish.
-pub data Setup { course: Course, narrows: List<Narrow>, usual: List<Fitness>, marks: List<Int> }
-  where marks.last() == course.length and marks.all(mark => 0 < mark <= course.length)
+// What's the same in every race. `checkpoints` are where readings are taken, in order, and the last
+// one is the finish.
+pub data Setup {
+  course: Course,
+  narrows: List<Narrow>,
+  usual: List<Fitness>,
+  checkpoints: List<Int>,
+}
+  where checkpoints.last() == course.length
+    and checkpoints.all(checkpoint => 0 < checkpoint <= course.length)
 
 // Runners fan out to race for the line, and give up their shelter.
 const home_straight = 200 * meter
 
+// A reading gives the reserve in thousandths of that day's.
+pub const full_reserve_per_mille = 1000
+
 pub data Reading { time: Int, reserve_per_mille: Int }
 
-// One runner's race, with a reading for each mark, and where her reserve first got low and ran out.
-pub data Trace { readings: List<Reading> = [], low_at: Int? = none, empty_at: Int? = none }
+// One runner's race, with a reading for each checkpoint, and where her reserve first got low and
+// ran out. It only counts as running out if it's empty before the final sprint.
+pub data Trace { readings: List<Reading> = [], low_at: Int? = none, ran_out_at: Int? = none }
 
 spec fn Trace.time(self) -> Int { @readings.last()?.time else 0 }
 
@@ -33,22 +43,25 @@ pub fn Trace.finish_time(self) -> Int {
 
 // Notes the step that she has just run, which began `seconds` after the start.
 fn Trace.record(edit self, runner: Body, seconds: Int, setup: Setup) {
-  proved require @readings.size < setup.marks.size
+  proved require @readings.size < setup.checkpoints.size
     and runner.position - runner.speed < setup.course.length
   claim @is_up_to_date(runner, seconds, setup)
 
-  while setup.marks.get(@readings.size) is some(mark) and mark <= runner.position {
-    into_step = runner.speed - (runner.position - mark)
+  while setup.checkpoints.get(@readings.size) is some(checkpoint)
+      and checkpoint <= runner.position {
+    into_step = runner.speed - (runner.position - checkpoint)
     @readings.push(Reading {
       time: seconds * second + into_step * second / runner.speed,
-      reserve_per_mille: runner.reserve * 1000 / runner.fitness.capacity,
+      reserve_per_mille: runner.reserve * full_reserve_per_mille / runner.fitness.capacity,
     })
   }
 
   to_go = setup.course.length - runner.position
   if @low_at is none and runner.is_low() and to_go > 0 { @low_at = runner.position }
 
-  if @empty_at is none and runner.is_empty and to_go > final_sprint { @empty_at = runner.position }
+  if @ran_out_at is none and runner.is_empty and to_go > final_sprint {
+    @ran_out_at = runner.position
+  }
 }
 
 // A rested runner's trace is empty. `history` is the race as it stood at each second. It's only for
@@ -72,39 +85,40 @@ fn Race.new(day: Day, rests: [Int] = []) -> Race {
   }
 }
 
-type Stride { is_sheltered: Bool, wanted: Int }
+// What a runner means to do in the next second, before the traffic has its say.
+type Intent { is_sheltered: Bool, wanted: Int }
 
-// Everyone decides before anyone moves. A runner who isn't on the course has no stride.
-fn Race.choose_strides(self, setup: Setup) -> List<Stride?> {
-  var strides = List<Stride?>.filled(@bodies.size, none)
+// Everyone decides before anyone moves. A runner who isn't on the course has no intent.
+fn Race.choose_intents(self, setup: Setup) -> List<Intent?> {
+  var intents = List<Intent?>.filled(@bodies.size, none)
   is_tucked_in = traffic.sheltered(@running.map(id => @bodies[id].position))
   for rank, id in @running {
     has_fanned_out = setup.course.length - @bodies[id].position <= home_straight
     is_sheltered = is_tucked_in[rank] and not has_fanned_out
     wanted = pacing.own_speed(@bodies[id], setup.usual[id].sustainable, setup.course, is_sheltered)
-    strides[id] = Stride { is_sheltered, wanted }
+    intents[id] = Intent { is_sheltered, wanted }
   }
 
-  strides
+  intents
 }
 
 // A member follows the pacer until either of them reaches the end of the pack running, or until she
-// has emptied her reserve in trying to.
-fn Race.follow_pacer(self, pack: Pack, setup: Setup, edit strides: [Stride?]) {
+// has run out in trying to.
+fn Race.follow_pacer(self, pack: Pack, setup: Setup, edit intents: [Intent?]) {
   pacer_position = @bodies[pack.pacer].position
   if pacer_position >= pack.until { return }
-  pacer_speed = strides[pack.pacer]?.wanted else panic("a pack ends by the finish")
+  pacer_speed = intents[pack.pacer]?.wanted else panic("a pack ends by the finish")
   for id in pack.members {
     position = @bodies[id].position
-    if id == pack.pacer or position >= pack.until or @traces[id].empty_at is not none { continue }
-    edit stride = strides[id] else panic("a pack ends by the finish")
+    if id == pack.pacer or position >= pack.until or @traces[id].ran_out_at is not none { continue }
+    edit intent = intents[id] else panic("a pack ends by the finish")
     may_wait = pack.has_room_to_wait(setup.narrows, position)
-    stride.wanted = pack.member_speed(id, pacer_position - position, pacer_speed, may_wait)
+    intent.wanted = pack.member_speed(id, pacer_position - position, pacer_speed, may_wait)
   }
 }
 
 // Moves the runners from the front back, so that each sees where those ahead of her end up.
-fn Race.move(edit self, setup: Setup, strides: [Stride?]) {
+fn Race.move(edit self, setup: Setup, intents: [Intent?]) {
   proved require @is_sound(setup)
   claim has_moved(old self, self, setup)
 
@@ -124,12 +138,12 @@ fn Race.move(edit self, setup: Setup, strides: [Stride?]) {
     invariant if rank > 0 { ahead[ahead.size - 1] >= before.position(@running[rank - 1]) }
     invariant every done in 0..rank { keeps_file(before, self, setup, done) }
 
-    stride = strides[id] else panic("she's still running")
+    intent = intents[id] else panic("she's still running")
     edit runner = @bodies[id]
     runner.run(
-      traffic.allowed_speed(setup.narrows, ahead, runner.position, stride.wanted),
+      traffic.allowed_speed(setup.narrows, ahead, runner.position, intent.wanted),
       setup.course.ground,
-      stride.is_sheltered,
+      intent.is_sheltered,
     )
     @traces[id].record(runner, @seconds, setup)
     ahead.insert(ahead.partition_point(other => other >= runner.position), runner.position)
@@ -144,9 +158,9 @@ fn Race.step(edit self, setup: Setup, plan: Plan) {
   claim every id, runner in @bodies { runner.fitness == (old @bodies)[id].fitness }
 
   spec before = self
-  var strides = @choose_strides(setup)
-  for pack in plan.packs { @follow_pacer(pack, setup, edit strides) }
-  @move(setup, strides)
+  var intents = @choose_intents(setup)
+  for pack in plan.packs { @follow_pacer(pack, setup, edit intents) }
+  @move(setup, intents)
   spec moved = self
   crossed = @running.filter(id => @bodies[id].position >= setup.course.length)
   @finished.append(crossed.sorted_by(id => @traces[id].finish_time()))
@@ -237,10 +251,10 @@ pub spec fn Outcome.was_run_on(self, day: Day, plan: Plan) -> Bool {
 pub fn run(setup: Setup, plan: Plan, day: Day) -> Outcome {
   proved require day.has_everyone(setup.usual.size)
 
-  // Every starter finishes exactly once, with a reading at each mark, and in order of time.
+  // Every starter finishes exactly once, with a reading at each checkpoint, and in order of time.
   claim is_permutation(result.finish_order, plan.starters(setup.usual.size))
   claim result.traces.size == setup.usual.size and every id, trace in result.traces {
-    plan.rests.has(id) or trace.readings.size == setup.marks.size
+    plan.rests.has(id) or trace.readings.size == setup.checkpoints.size
   }
 
   claim is_in_time_order(result.finish_order, result.traces)

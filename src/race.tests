@@ -24,7 +24,7 @@ test "alone on the flat, a runner repeats her time trials at an even pace" {
   expect (trace.finish_time() - trial.time).abs() <= 200
   expect (trace.readings[0].time - trial.time / 2).abs() <= 200
   expect (trace.readings[0].reserve_per_mille - 500).abs() <= 5
-  expect trace.empty_at is none
+  expect trace.ran_out_at is none
 }
 
 test "on an even course her reserve gets low four fifths of the way round" {
@@ -83,8 +83,8 @@ test "a faster runner is stuck in single file, but gets by where there's room fo
   expect usual_race(setup_for(flat(1000), runners, [narrow(0, 500, 1)])).finish_order == [1, 0]
 }
 
-fn spread(outcome: Outcome, mark: Int) -> Int {
-  times = outcome.traces.map(trace => trace.readings[mark].time).sorted()
+fn spread(outcome: Outcome, checkpoint: Int) -> Int {
+  times = outcome.traces.map(trace => trace.readings[checkpoint].time).sorted()
   times[times.size - 1] - times[0]
 }
 
@@ -95,7 +95,7 @@ test "a pack stays together at its slowest runner's pace, and then breaks up" {
   packed = usual_race(setup, together(setup, 2500))
   expect spread(packed, 0) < second and spread(packed, 1) > 90 * second
   expect packed.finish_order == [1, 0, 2]
-  expect packed.traces.all(trace => trace.empty_at is none)
+  expect packed.traces.all(trace => trace.ran_out_at is none)
 
   // The fastest runner pays for waiting, and the slowest gains by the shelter.
   apart = usual_race(setup)
@@ -111,7 +111,7 @@ test "a pack can run all the way to the line" {
 test "too fast a pacer empties a slower runner, who drops off and finishes worse for it" {
   setup = setup_for(flat(5000), trio)
   dragged = usual_race(setup, together(setup, 2500, pacer: 1)).traces[2]
-  expect dragged.empty_at is some(position) and 1000 * meter < position < 1200 * meter
+  expect dragged.ran_out_at is some(position) and 1000 * meter < position < 1200 * meter
   expect dragged.low_at is some(low) and low < 1000 * meter
   expect dragged.finish_time() > usual_race(setup).traces[2].finish_time() + 20 * second
 }
@@ -119,7 +119,7 @@ test "too fast a pacer empties a slower runner, who drops off and finishes worse
 test "a runner who's dragged up a long hill is seen to run out, whatever the rounding" {
   setup = setup_for([point(0, 0), point(2000, 100)], [holding(each(3700..3740)), holding(4600)])
   dragged = usual_race(setup, together(setup, 2000, pacer: 1)).traces[0]
-  expect dragged.empty_at is some(position) and position < 700 * meter
+  expect dragged.ran_out_at is some(position) and position < 700 * meter
 }
 
 test "each of a plan's packs stays together" {
@@ -137,15 +137,15 @@ test "a member stops following once she has run out, or her pacer has reached th
   pack = together(setup, 100, pacer: 0).packs[0]
   var race = Race(usual_day(setup))
   reason = each("none", "ran out", "pacer is through")
-  if reason == "ran out" { race.traces[1].empty_at = 0 }
+  if reason == "ran out" { race.traces[1].ran_out_at = 0 }
   while reason == "pacer is through" and race.bodies[0].position < pack.until {
     race.bodies[0].run(4000, setup.course.ground)
   }
 
-  alone = race.choose_strides(setup)
-  var strides = copy alone
-  race.follow_pacer(pack, setup, edit strides)
-  expect (strides == alone) == (reason != "none")
+  alone = race.choose_intents(setup)
+  var intents = copy alone
+  race.follow_pacer(pack, setup, edit intents)
+  expect (intents == alone) == (reason != "none")
 }
 
 test "of two who finish in the same millisecond, the one who was ahead wins" {
@@ -166,9 +166,9 @@ fn emptied_with(meters_to_go: Int) -> Trace {
 }
 
 test "running out isn't reported in the last 50 m, nor getting low on the line" {
-  expect (emptied_with(51).low_at, emptied_with(51).empty_at) == (5000, 5000)
-  expect (emptied_with(50).low_at, emptied_with(50).empty_at) == (5000, none)
-  expect (emptied_with(0).low_at, emptied_with(0).empty_at) == (none, none)
+  expect (emptied_with(51).low_at, emptied_with(51).ran_out_at) == (5000, 5000)
+  expect (emptied_with(50).low_at, emptied_with(50).ran_out_at) == (5000, none)
+  expect (emptied_with(0).low_at, emptied_with(0).ran_out_at) == (none, none)
 }
 
 test "a pack doesn't jam itself in a narrow stretch" {
@@ -233,7 +233,7 @@ fn check_step(before: Race, after: Race, setup: Setup) {
   }
 }
 
-// Where N fit abreast, no more than N runners are within a stride of each other.
+// Where N fit abreast, no more than N runners are within 1.5 m of each other.
 fn check_room(race: Race, setup: Setup) {
   for stretch in setup.narrows {
     inside = race.running

@@ -21,8 +21,7 @@ fn try_packs(meet: Meet, packs: [Candidate], seed: Int, races: Int) -> PlanTally
   comparison.run(Meet { ..meet, plans: [candidates.plan_of(meet, "", packs)] }, seed, races)[0]
 }
 
-// The claims' own versions of `total_score` and `is_safe`, kept apart from the code that they
-// check.
+// The claims' own `total_score` and `is_safe`, kept apart from the code that they check.
 spec fn points(tally: PlanTally) -> Int { tally.standings.sum(standing => standing.score) }
 
 spec fn is_within(tally: PlanTally, unpacked: PlanTally, more_days: Int) -> Bool {
@@ -57,8 +56,8 @@ fn best_safe(
   risk: Risk,
   count: Size,
 ) -> List<Attempt> {
-  // Each has its entrant's real tally, which is safe. The size lets a caller's claim add a pack
-  // too.
+  // Each has its entrant's real tally, which is safe. Bounding `chosen.size` lets a caller's claim
+  // write `chosen + [pack]`.
   claim every attempt in result {
     0 <= attempt.at < entrants.size
       and chosen.size < Size.max_items()
@@ -79,8 +78,7 @@ fn best_safe(
     tally = try_packs(meet, chosen + [entrant], seed, races)
     if not is_safe(tally, unpacked, risk, races) { continue }
 
-    // The others are dropped as it goes, since many splits make both many entrants and large
-    // tallies.
+    // Keeping every tally until the end would take a lot of memory in a meet with many splits.
     best.push(Attempt { at, tally })
     best.sort_by(attempt => attempt.tally.total_score())
     best.truncate(count)

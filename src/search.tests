@@ -63,7 +63,7 @@ test "the slowest runner only chases the fastest if the coach accepts the risk" 
 // file, and runs one race at a time. `first` and `pacer` are positions in the ranking.
 data ModelPack { until: Int, size: Int, first: Int, pacer: Int }
 data ModelSearch { draft: MeetDraft, ranked: List<Int>, seed: Int, risk: Int }
-data ModelRaces { standings: List<Standing>, days_empty: Map<Int, Int> }
+data ModelRaces { standings: List<Standing>, days_run_out: Map<Int, Int> }
 
 fn ModelSearch.runners(self, pack: ModelPack) -> [Int] {
   @ranked[pack.first..pack.first + pack.size]
@@ -78,12 +78,12 @@ fn ModelSearch.race(self, packs: [ModelPack], races: Int) -> ModelRaces {
   })
 
   entered = @draft.with_plans([plan("Model", written)]).read()
-  var tally = ModelRaces { standings: [], days_empty: Map() }
+  var tally = ModelRaces { standings: [], days_run_out: Map() }
   for number in 1..=races {
     race = results.run_plans(entered, @seed, number)[0]
     tally.standings.push(race.standings[entered.our_team] else panic("the team is complete"))
     for id in entered.our_runners() {
-      tally.days_empty.get_or_insert(id, 0) += Int(race.outcome.traces[id].empty_at is not none)
+      tally.days_run_out.get_or_insert(id, 0) += Int(race.outcome.traces[id].ran_out_at is not none)
     }
   }
 
@@ -101,7 +101,7 @@ fn ModelSearch.best(
   var safe = List<(Int, ModelPack)>()
   for pack in packs {
     tally = @race(chosen + [pack], races)
-    if tally.days_empty.all((id, days) => days <= alone.days_empty[id] + races * @risk / 100) {
+    if tally.days_run_out.all((id, days) => days <= alone.days_run_out[id] + races * @risk / 100) {
       safe.push((tally.standings.sum(standing => standing.score), pack))
     }
   }

@@ -18,7 +18,7 @@ pub fn setup_for(
   wind: Wind? = none,
 ) -> Setup {
   course = Course(profile, wind)
-  Setup { course, narrows, usual, marks: [course.length / 2, course.length] }
+  Setup { course, narrows, usual, checkpoints: [course.length / 2, course.length] }
 }
 
 pub fn flat(length: Int) -> List<Point> { [point(0, 0, :n), point(length, 0)] }

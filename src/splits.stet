@@ -6,6 +6,7 @@ import ./comparison { PlanTally, RunnerTally }
 import ./figures { average, middle_range, percent }
 import ./meet { Meet }
 import ./pacing { final_sprint }
+import ./race { full_reserve_per_mille }
 import ./units { Unit, meter }
 
 pub const legend: Text = """
@@ -30,9 +31,9 @@ fn where_and_how_often(positions: [Int], races: Int, unit: Unit) -> Text {
 fn row_for(meet: Meet, runner: RunnerTally, races: Int) -> List<Text> {
   var row: List<Text> = [meet.runners[runner.id].name]
   for split in meet.splits {
-    mark = meet.reading_at(split.millimeters)
-    reserve = percent(runner.reserve_sums[mark], 1000 * races)
-    row.push("{units.clock(runner.time_sums[mark] / races)} {reserve.pad_start(4)}")
+    checkpoint = meet.reading_at(split.millimeters)
+    reserve = percent(runner.reserve_sums[checkpoint], full_reserve_per_mille * races)
+    row.push("{units.clock(runner.time_sums[checkpoint] / races)} {reserve.pad_start(4)}")
   }
 
   row + [

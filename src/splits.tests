@@ -6,10 +6,14 @@ test "a row has a runner's averages, and says how often if it isn't always" {
   entered = small_meet.read()
   cleo = RunnerTally {
     id: 5,
-    time_sums: entered.setup.marks.map(
-      mark => 4 * if mark == units.mile { 400_000 } else { 505_000 }
+    time_sums: entered.setup.checkpoints.map(
+      checkpoint => 4 * if checkpoint == units.mile { 400_000 } else { 505_000 }
     ),
-    reserve_sums: entered.setup.marks.map(mark => if mark == units.mile { 4 * 250 } else { 0 }),
+    reserve_sums: entered.setup.checkpoints.map(checkpoint => if checkpoint == units.mile {
+      4 * 250
+    } else {
+      0
+    }),
     place_sum: 26,
     low_positions: List.filled(4, units.mile),
     ran_out_positions: [1_900_000],
@@ -54,10 +58,10 @@ test "every place in the table is one where it happened, at an end of the middle
   entered = Meet { ..chase.read(), unit }
   outcomes = List.filled_by(races, at => results.run_plans(entered, seed, at + 1)[1].outcome)
   for runner in comparison.run(entered, seed, races)[1].runners {
-    [.., low_cell, empty_cell] = row_for(entered, runner, races) else panic("it has those")
+    [.., low_cell, run_out_cell] = row_for(entered, runner, races) else panic("it has those")
     lows = outcomes.filter_map(outcome => outcome.traces[runner.id].low_at)
-    empties = outcomes.filter_map(outcome => outcome.traces[runner.id].empty_at)
-    for (cell, happened) in [(low_cell, lows), (empty_cell, empties)] {
+    run_outs = outcomes.filter_map(outcome => outcome.traces[runner.id].ran_out_at)
+    for (cell, happened) in [(low_cell, lows), (run_out_cell, run_outs)] {
       expect places_in(cell).all(place => happened.any(at => unit.distance(at) == place))
       expect places_in(cell) == ends_by_hand(happened, unit)
     }

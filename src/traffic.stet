@@ -8,7 +8,7 @@ pub type Abreast = Int where it >= 1
 pub data Narrow { from: Length, to: Length, abreast: Abreast }
 
 // The least gap behind the runner in front, in a narrow stretch.
-pub const stride = 1500
+pub const stride = 3 * meter / 2
 
 const nearest_shelter = meter / 2
 const farthest_shelter = 3 * meter

@@ -23,13 +23,14 @@ pub Trial is FromText {
 
 pub const typical_reserve = 200 * meter
 
-// The believable sustainable speeds. They leave room within a Fitness for a good or a bad day.
+// The believable sustainable speeds, 0.5 and 6.5 m/s. They leave room within a Fitness for a good
+// or a bad day.
 pub const slowest = meter / 2
-pub const fastest = 6500
+pub const fastest = 13 * meter / 2
 
 // With the fastest sustainable speed, this much reserve would beat every world record.
 const record_reserve = 250 * meter
-const fastest_sprint = 12 * meter
+const fastest_sprint = 12 * meter  // a second
 
 // Sprints alone can't predict a long race, so a runner needs one trial that's at least this long.
 fn length_needed(race: Length) -> Length {

@@ -10,13 +10,13 @@ spec fn Race.is_sound(self, setup: Setup) -> Bool {
     and @running.sorted((a, b) => @position(a) > @position(b))
     and (every id in @finished {
       @bodies[id].position >= setup.course.length
-        and @traces[id].readings.size == setup.marks.size
+        and @traces[id].readings.size == setup.checkpoints.size
         and @traces[id].time() <= @seconds * second
     })
     and every id in @running {
       0 <= id < @bodies.size
         and @bodies[id].position < setup.course.length
-        and @traces[id].readings.size < setup.marks.size
+        and @traces[id].readings.size < setup.checkpoints.size
     }
 }
 
@@ -27,8 +27,8 @@ spec fn crossing_time(runner: Body, seconds: Int, setup: Setup) -> Int {
 }
 
 spec fn Trace.is_up_to_date(self, runner: Body, seconds: Int, setup: Setup) -> Bool {
-  if runner.position < setup.course.length { return @readings.size < setup.marks.size }
-  @readings.size == setup.marks.size
+  if runner.position < setup.course.length { return @readings.size < setup.checkpoints.size }
+  @readings.size == setup.checkpoints.size
     and @time() == crossing_time(runner, seconds, setup)
     and seconds * second <= @time() <= (seconds + 1) * second
 }
